@@ -1,0 +1,14 @@
+# Notes
+
+## Open questions about the spec
+- **Does an amendment stand when it makes a later delivery impossible?** Here it does. The later delivery is named, and the score is held just before it until another amendment mends it. Refusing the amendment would leave no way to correct two deliveries that depend on each other.
+- **Who bowled a delivery that an amendment moves into another over?** Here, that over's bowler. The feed says only what happened to each ball, and the scorer works out who faced it and who bowled it. So a bowler is repaired, and never makes a delivery impossible.
+- **Which delivery is responsible when several amendments touch one row?** Here, each one that makes a lasting change to the row when the amended deliveries are put right one at a time, earliest first. Amendments that cancel out aren't named.
+- **Can a delivery that was missed be added later?** Not here, since the spec speaks only of amending one. One that was entered by mistake can be made void.
+
+## Rules that must always hold
+1. The team total always equals the batters' runs plus extras.
+2. An illegal delivery never advances the over.
+3. An amended match gives exactly the scorecard of one entered correctly, or names the later delivery that has become impossible.
+4. Neither scorer is given an event that the old scorer's validation refuses.
+5. Every difference between the scorecards is printed, with a delivery that's responsible for it.
