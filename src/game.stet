@@ -3,6 +3,9 @@
 pub const balls_per_over = 6
 
 pub type Runs = Int where 0 <= it <= 6
+pub type Overs = Int where it >= 1
+pub type InningsIndex = Int where 0 <= it <= 1
+pub type DeliveryNumber = Int where it >= 1  // It counts every delivery of the match, legal or not.
 
 // What happened to one delivery. It doesn't say who faced or who bowled, because an amendment to an
 // earlier delivery can change both.
@@ -16,6 +19,11 @@ pub type Outcome =
 // The players bat in this order, and the bowlers take overs in turn.
 pub data Team { name: Text, players: List<Text>, bowlers: List<Text> }
   where players.size >= 2 and bowlers.size >= 2
+
+// The first team bats first. Each innings lasts at most this many overs.
+pub data Fixture { overs: Overs, teams: [Team; 2] }
+
+pub data Delivery { innings: InningsIndex, outcome: Outcome }
 
 pub type Status = waiting | not_out | out(Size)  // `out` has the position of the bowler.
 
@@ -37,4 +45,22 @@ pub data InningsCard {
   after_overs: List<Score> = [],  // the on-screen total at the end of each over
 }
 
+pub data Scorecard { innings: [InningsCard; 2] }
+
 pub fn Outcome.is_legal(self) -> Bool { self is :runs(_) | :out(_) }
+
+pub fn Fixture.batting(self, innings: InningsIndex) -> read Team { @teams[innings] }
+pub fn Fixture.bowling(self, innings: InningsIndex) -> read Team { @teams[1 - innings] }
+
+pub type Ending = all_out | overs_bowled | target_reached
+
+// The last batter can't bat alone.
+pub fn InningsCard.is_all_out(self) -> Bool { @wickets >= @batters.size - 1 }
+
+// Says why the innings is over, or returns none if it isn't. Only a chase has a total to beat.
+pub fn InningsCard.ending(self, overs: Overs, to_beat: Int? = none) -> Ending? {
+  if to_beat is some(theirs) and @total > theirs { return :target_reached }
+  if @is_all_out() { return :all_out }
+  if @balls / balls_per_over >= overs { return :overs_bowled }
+  none
+}

@@ -22,9 +22,6 @@ pub fn Innings.new(batter_count: Size, bowler_count: Size) -> Innings {
   Innings { card: InningsCard { batters, bowlers: List.filled(bowler_count, Bowler {}) } }
 }
 
-// The last batter can't bat alone.
-pub fn Innings.is_all_out(self) -> Bool { @card.wickets >= @card.batters.size - 1 }
-
 // The caller decides whether the delivery was possible.
 pub fn Innings.bowl(edit self, outcome: Outcome) {
   // An illegal delivery never advances the over, and a legal one always does.

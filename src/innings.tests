@@ -1,11 +1,11 @@
+import ./helpers { dots }
+
 // An innings of three batters against two bowlers.
 fn after(outcomes: [Outcome]) -> Innings {
   var innings = Innings(3, 2)
   for outcome in outcomes { innings.bowl(outcome) }
   innings
 }
-
-fn dots(count: Size) -> List<Outcome> { List.filled(count, Outcome.runs(0)) }
 
 test "the batters swap ends on odd runs, however they came" {
   runs = each(0..=6)
@@ -53,6 +53,6 @@ test "the bowlers take overs in turn" {
 test "the next batter takes the striker's place, until one is left alone" {
   one_down = after([:out("A")])
   expect one_down.card.batters[0] == Batter { balls: 1, status: :out(0) }
-  expect one_down.card.striker == 2 and not one_down.is_all_out()
-  expect after([:out("A"), :out("C")]).is_all_out()
+  expect one_down.card.striker == 2 and not one_down.card.is_all_out()
+  expect after([:out("A"), :out("C")]).card.is_all_out()
 }

@@ -1,0 +1,14 @@
+import ./game { Delivery, Fixture, Outcome, Overs, Team }
+
+pub fn small_fixture(overs: Overs) -> Fixture {
+  kites = Team { name: "Kites", players: ["Asha", "Bela", "Charu"], bowlers: ["Charu", "Bela"] }
+  owls = Team { name: "Owls", players: ["Pia", "Rani", "Sana"], bowlers: ["Sana", "Rani"] }
+  Fixture { overs, teams: [kites, owls] }
+}
+
+pub fn dots(count: Size) -> List<Outcome> { List.filled(count, Outcome.runs(0)) }
+
+pub fn deliveries(first: [Outcome], second: [Outcome] = []) -> List<Delivery> {
+  first.map(outcome => Delivery { innings: 0, outcome })
+    + second.map(outcome => Delivery { innings: 1, outcome })
+}

@@ -1,0 +1,76 @@
+// Scores a match from its deliveries, and stops at the first one that couldn't have happened.
+import ./game { Delivery, DeliveryNumber, Ending, Fixture, InningsIndex, Scorecard }
+import ./innings { Innings }
+
+pub type Objection =
+  | innings_over(Ending)
+  | first_innings_unfinished
+  | not_on_strike(dismissed: Text, striker: Text)
+
+pub data Impossible { number: DeliveryNumber, objection: Objection }
+
+pub type Play {
+  pub readonly first: Innings,
+  pub readonly second: Innings,
+  pub readonly scored: Size = 0,              // how many deliveries the innings include
+  pub readonly objection: Objection? = none,  // to the delivery after those
+}
+
+pub fn Play.new(fixture: Fixture) -> Play {
+  Play { first: blank_innings(fixture, 0), second: blank_innings(fixture, 1) }
+}
+
+fn blank_innings(fixture: Fixture, innings: InningsIndex) -> Innings {
+  Innings(fixture.batting(innings).players.size, fixture.bowling(innings).bowlers.size)
+}
+
+pub fn Play.scorecard(self) -> Scorecard { Scorecard { innings: [@first.card, @second.card] } }
+
+pub fn Play.impossible(self) -> Impossible? {
+  Impossible { number: @scored + 1, objection: try @objection }
+}
+
+// Says why this can't be the next delivery, or returns none if it can.
+fn Play.objection_to(self, fixture: Fixture, delivery: Delivery) -> Objection? {
+  if delivery.outcome is :void { return none }
+
+  first_ending = @first.card.ending(fixture.overs)
+  if delivery.innings == 0 {
+    if first_ending is some(ending) { return :innings_over(ending) }
+  } else {
+    if first_ending is none { return :first_innings_unfinished }
+    if @second.card.ending(fixture.overs, @first.card.total) is some(ending) {
+      return :innings_over(ending)
+    }
+  }
+
+  :out(dismissed) = delivery.outcome else return none
+  position = if delivery.innings == 0 { @first.card.striker } else { @second.card.striker }
+  striker = fixture.batting(delivery.innings).players[position]
+  if dismissed == striker { none } else { :not_on_strike(dismissed, striker) }
+}
+
+// Nothing after an impossible delivery is scored, since nobody knows who faced it.
+pub fn Play.advance(edit self, fixture: Fixture, delivery: Delivery) {
+  // A delivery is either scored or objected to, and an objection leaves the scorecard as it was.
+  claim @scored == old @scored + if @objection is none { 1 } else { 0 }
+  claim if @objection is not none { @first == old @first and @second == old @second }
+  claim if old @objection is not none { @objection == old @objection }
+
+  // A delivery never changes the other innings.
+  claim if delivery.innings == 0 { @second == old @second } else { @first == old @first }
+
+  if @objection is none { @objection = @objection_to(fixture, delivery) }
+  if @objection is not none { return }
+
+  edit innings = if delivery.innings == 0 { @first } else { @second }
+  innings.bowl(delivery.outcome)
+  @scored += 1
+}
+
+// Scores a match whose deliveries were entered like this from the start.
+pub fn replay(fixture: Fixture, deliveries: [Delivery]) -> Play {
+  var play = Play(fixture)
+  for delivery in deliveries { play.advance(fixture, delivery) }
+  play
+}
