@@ -25,6 +25,9 @@ pub data Fixture { overs: Overs, teams: [Team; 2] }
 
 pub data Delivery { innings: InningsIndex, outcome: Outcome }
 
+pub data Amendment { number: DeliveryNumber, outcome: Outcome }
+pub type Event = ball(Delivery) | amend(Amendment)
+
 pub type Status = waiting | not_out | out(Size)  // `out` has the position of the bowler.
 
 pub data Batter { runs: Int = 0, balls: Int = 0, status: Status = :waiting }

@@ -1,4 +1,4 @@
-import ./game { Delivery, Fixture, Outcome, Overs, Team }
+import ./game { Amendment, Delivery, DeliveryNumber, Event, Fixture, Outcome, Overs, Team }
 
 pub fn small_fixture(overs: Overs) -> Fixture {
   kites = Team { name: "Kites", players: ["Asha", "Bela", "Charu"], bowlers: ["Charu", "Bela"] }
@@ -11,4 +11,12 @@ pub fn dots(count: Size) -> List<Outcome> { List.filled(count, Outcome.runs(0)) 
 pub fn deliveries(first: [Outcome], second: [Outcome] = []) -> List<Delivery> {
   first.map(outcome => Delivery { innings: 0, outcome })
     + second.map(outcome => Delivery { innings: 1, outcome })
+}
+
+pub fn balls(first: [Outcome], second: [Outcome] = []) -> List<Event> {
+  deliveries(first, second).map(delivery => Event.ball(delivery))
+}
+
+pub fn amend(number: DeliveryNumber, outcome: Outcome) -> List<Event> {
+  [:amend(Amendment { number, outcome })]
 }

@@ -68,9 +68,41 @@ pub fn Play.advance(edit self, fixture: Fixture, delivery: Delivery) {
   @scored += 1
 }
 
-// Scores a match whose deliveries were entered like this from the start.
+fn advanced(take play: Play, fixture: Fixture, delivery: Delivery) -> Play {
+  play.advance(fixture, delivery)
+  play
+}
+
+// The match that these deliveries give if each is entered once, in order, and none is amended.
+pub spec fn entered_correctly(fixture: Fixture, deliveries: [Delivery]) -> Play {
+  last = deliveries.last() else return Play(fixture)
+  advanced(entered_correctly(fixture, deliveries[..deliveries.size - 1]), fixture, last)
+}
+
+spec fn is_possible(fixture: Fixture, deliveries: [Delivery]) -> Bool {
+  entered_correctly(fixture, deliveries).objection is none
+}
+
+// Every delivery is scored, or else the one that's named is the first that's impossible.
+pub spec fn accounts_for(play: Play, fixture: Fixture, deliveries: [Delivery]) -> Bool {
+  play.scored <= deliveries.size
+    and (play.objection is none) == (play.scored == deliveries.size)
+    and every count in 0..=deliveries.size {
+      is_possible(fixture, deliveries[..count]) == (count <= play.scored)
+    }
+}
+
 pub fn replay(fixture: Fixture, deliveries: [Delivery]) -> Play {
+  claim result == entered_correctly(fixture, deliveries)
+  claim accounts_for(result, fixture, deliveries)
+
   var play = Play(fixture)
-  for delivery in deliveries { play.advance(fixture, delivery) }
+  for at, delivery in deliveries {
+    invariant play == entered_correctly(fixture, deliveries[..at])
+    invariant accounts_for(play, fixture, deliveries[..at])
+
+    play.advance(fixture, delivery)
+  }
+
   play
 }

@@ -1,0 +1,52 @@
+// The new scorer. It keeps every delivery, and answers an amendment by scoring them all again.
+import ./game { Amendment, Delivery, Event, Fixture }
+import ./play { Play, accounts_for, entered_correctly, replay }
+
+pub type Scorer {
+  pub readonly fixture: Fixture,
+  pub readonly deliveries: List<Delivery>,  // as last amended
+  pub readonly play: Play,
+}
+  // Whatever was amended, and whenever, the match is as if it had been entered correctly.
+  claim @play == entered_correctly(@fixture, @deliveries)
+  claim accounts_for(@play, @fixture, @deliveries)
+
+pub fn Scorer.new(fixture: Fixture) -> Scorer {
+  claim result.fixture == fixture and result.deliveries.is_empty()
+
+  Scorer { fixture, deliveries: [], play: Play(fixture) }
+}
+
+pub fn Scorer.apply(edit self, event: Event) {
+  match event {
+    :ball(delivery) => @enter(delivery)
+    :amend(amendment) => @amend(amendment)
+  }
+}
+
+fn Scorer.enter(edit self, delivery: Delivery) {
+  claim @fixture == old @fixture and @deliveries == old @deliveries + [delivery]
+
+  @deliveries.push(delivery)
+  @play.advance(@fixture, delivery)
+}
+
+fn Scorer.amend(edit self, amendment: Amendment) {
+  require amendment.number <= @deliveries.size
+
+  // The named delivery gets its new outcome, and nothing else that was entered changes.
+  claim @fixture == old @fixture and @deliveries.size == old @deliveries.size
+  claim every at, was in old @deliveries {
+    is_named = at + 1 == amendment.number
+    @deliveries[at] == if is_named { Delivery { ..was, outcome: amendment.outcome } } else { was }
+  }
+
+  // An amendment never makes an earlier delivery impossible.
+  claim @play.scored >= min(amendment.number - 1, old @play.scored)
+
+  index = amendment.number - 1
+  spec before = @deliveries
+  @deliveries[index].outcome = amendment.outcome
+  prove @deliveries[..index] == before[..index]
+  @play = replay(@fixture, @deliveries)
+}
