@@ -20,3 +20,15 @@ pub fn balls(first: [Outcome], second: [Outcome] = []) -> List<Event> {
 pub fn amend(number: DeliveryNumber, outcome: Outcome) -> List<Event> {
   [:amend(Amendment { number, outcome })]
 }
+
+// The start of a feed for `small_fixture(2)`. Its events begin on line 8.
+pub const small_heading = """
+  overs 2
+  team Kites
+  players Asha, Bela, Charu
+  bowlers Charu, Bela
+  team Owls
+  players Pia, Rani, Sana
+  bowlers Sana, Rani
+
+  """

@@ -1,0 +1,1 @@
+"""The older cricket scorer. It knows nothing of the command that shadows it."""

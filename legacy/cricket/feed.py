@@ -1,0 +1,127 @@
+"""Reads a match's feed, and validates each event.
+
+Validation never looks at the score, so it can't tell whether a delivery was possible.
+"""
+import re
+from collections import namedtuple
+
+MAX_RUNS = 6
+
+Team = namedtuple("Team", "name players bowlers")
+Match = namedtuple("Match", "overs teams events")
+
+# The kind is "runs", "wide", "noball", "out" or "void".
+Outcome = namedtuple("Outcome", "kind runs batter", defaults=[0, None])
+Ball = namedtuple("Ball", "innings outcome")
+Amend = namedtuple("Amend", "number outcome")
+
+
+class FeedError(Exception):
+    def __init__(self, line, reason):
+        super().__init__(f"line {line}: {reason}")
+        self.line = line
+        self.reason = reason
+
+
+def read_match(text):
+    """Returns the Match, or raises FeedError for the first line that's wrong."""
+    return Reader(text).match()
+
+
+def first_word(text):
+    word, _, rest = text.partition(" ")
+    return word, rest
+
+
+class Reader:
+    def __init__(self, text):
+        self.line = 0
+        self.statements = self.each_statement(text.removeprefix("\ufeff"))
+        self.teams = []
+        self.innings = 0
+        self.innings_of_balls = []
+
+    def each_statement(self, text):
+        for self.line, line in enumerate(text.removesuffix("\n").split("\n"), start=1):
+            statement = " ".join(line.split())
+            if statement and not statement.startswith("#"):
+                yield first_word(statement)
+
+    def check(self, condition, reason):
+        if not condition:
+            raise FeedError(self.line, reason)
+
+    def match(self):
+        overs = self.number(self.heading("overs"), "the number of overs")
+        self.check(overs >= 1, "an innings needs at least one over")
+        self.teams = [self.team(), self.team()]
+
+        events = []
+        for keyword, rest in self.statements:
+            if keyword == "ball":
+                events.append(self.ball(rest))
+            elif keyword == "amend":
+                events.append(self.amend(rest))
+            else:
+                self.check((keyword, rest) == ("innings", "2"), "expected 'ball', 'amend' or 'innings 2'")
+                self.check(self.innings == 0, "the second innings has already begun")
+                self.innings = 1
+        return Match(overs, self.teams, events)
+
+    def heading(self, expected):
+        keyword, rest = next(self.statements, (None, None))
+        self.check(keyword is not None, f"the feed ends where '{expected}' was expected")
+        self.check(keyword == expected, f"expected '{expected}'")
+        self.check(rest, f"expected something after '{expected}'")
+        return rest
+
+    def number(self, word, meaning):
+        self.check(re.fullmatch("[0-9]+", word), f"expected {meaning}")
+        self.check(len(word) <= 18, f"{meaning} is too large")  # It has to fit in 64 bits.
+        return int(word)
+
+    def names(self, heading):
+        names = [name.strip() for name in self.heading(heading).split(",")]
+        self.check(all(names), "a name is empty")
+        self.check(len(set(names)) == len(names), "a name is listed twice")
+        self.check(len(names) >= 2, f"a team needs at least two {heading}")
+        return names
+
+    def team(self):
+        name = self.heading("team")
+        players = self.names("players")
+        bowlers = self.names("bowlers")
+        for bowler in bowlers:
+            self.check(bowler in players, f"{bowler} doesn't play for {name}")
+        return Team(name, players, bowlers)
+
+    def ball(self, text):
+        word, rest = first_word(text)
+        expected = len(self.innings_of_balls) + 1
+        number = self.number(word, "the delivery's number")
+        self.check(number == expected, f"expected delivery {expected}, not {number}")
+        self.innings_of_balls.append(self.innings)
+        return Ball(self.innings, self.outcome(rest, self.innings))
+
+    def amend(self, text):
+        word, rest = first_word(text)
+        number = self.number(word, "the delivery's number")
+        self.check(1 <= number <= len(self.innings_of_balls), f"delivery {number} hasn't been entered")
+        return Amend(number, self.outcome(rest, self.innings_of_balls[number - 1]))
+
+    def outcome(self, text, innings):
+        kind, rest = first_word(text)
+        if kind == "void":
+            self.check(not rest, "expected nothing after 'void'")
+            return Outcome(kind)
+
+        if kind == "out":
+            team = self.teams[innings]
+            self.check(rest, "expected the name of the batter who's out")
+            self.check(rest in team.players, f"{rest} doesn't play for {team.name}")
+            return Outcome(kind, batter=rest)
+
+        self.check(kind in ("runs", "wide", "noball"), "expected 'runs', 'wide', 'noball', 'out' or 'void'")
+        runs = self.number(rest, "the number of runs")
+        self.check(runs <= MAX_RUNS, f"at most {MAX_RUNS} runs can be taken from a delivery")
+        return Outcome(kind, runs)

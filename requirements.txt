@@ -1,0 +1,2 @@
+# The old scorer needs only the standard library.
+# files: legacy/cricket

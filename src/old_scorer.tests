@@ -1,0 +1,77 @@
+import ./helpers { amend, balls, small_fixture, small_heading }
+
+test "a feed is read as its fixture and its events" {
+  feed = OldScorer.validate(
+    small_heading + """
+      ball 1 runs 6
+      ball 2 wide 0
+
+      # A comment.
+      ball 3 noball 4
+      innings 2
+      ball 4 out Pia
+      amend 3 out Asha
+      amend 1 void
+      """
+  )
+
+  expect feed.fixture == small_fixture(2)
+  expect feed.events
+    == balls([:runs(6), :wide(0), :no_ball(4)], [:out("Pia")])
+      + amend(3, :out("Asha"))
+      + amend(1, :void)
+}
+
+test "a feed may have a byte-order mark, CR LF, tabs and names in any script" {
+  text = "\u{feff}" + small_heading.replace("Asha", "आशा  राव") + "ball\t1  out आशा राव\n"
+  expect OldScorer.validate(text.replace("\n", "\r\n")).events == balls([:out("आशा राव")])
+}
+
+fn refusal(text: Str) -> Text {
+  _ = OldScorer.validate(text) catch e { return "{e.line}: {e.reason}" }
+  "accepted"
+}
+
+test "a bad event is refused, with its line" {
+  (events, expected) = each(
+    ("ball 2 runs 1", "8: expected delivery 1, not 2"),
+    ("ball 1 void\nball 1 void", "9: expected delivery 2, not 1"),
+    ("ball one runs 1", "8: expected the delivery's number"),
+    ("ball 1 runs 7", "8: at most 6 runs can be taken from a delivery"),
+    ("ball 1 runs -1", "8: expected the number of runs"),
+    ("ball 1 runs ४", "8: expected the number of runs"),
+    ("ball 1 wide", "8: expected the number of runs"),
+    ("ball 1 bye 1", "8: expected 'runs', 'wide', 'noball', 'out' or 'void'"),
+    ("ball 1 void 1", "8: expected nothing after 'void'"),
+    ("ball 1 out", "8: expected the name of the batter who's out"),
+    ("ball 1 out Pia", "8: Pia doesn't play for Kites"),
+    ("ball 1 void\ninnings 2\namend 1 out Pia", "10: Pia doesn't play for Kites"),
+    ("ball 1 void\namend 2 void", "9: delivery 2 hasn't been entered"),
+    ("ball 1 void\namend 0 void", "9: delivery 0 hasn't been entered"),
+    ("innings 2\ninnings 2", "9: the second innings has already begun"),
+    ("innings 3", "8: expected 'ball', 'amend' or 'innings 2'"),
+  )
+
+  expect refusal(small_heading + events) == expected
+}
+
+test "a bad heading is refused, with its line" {
+  (from, to, expected) = each(
+    ("overs 2", "overs 0", "1: an innings needs at least one over"),
+    ("overs 2", "overs 9223372036854775808", "1: the number of overs is too large"),
+    ("team Kites", "team", "2: expected something after 'team'"),
+    ("team Kites", "", "3: expected 'team'"),
+    ("Asha, Bela", "Asha, , Bela", "3: a name is empty"),
+    ("Asha, Bela", "Bela, Bela", "3: a name is listed twice"),
+    ("Asha, Bela, Charu", "Asha", "3: a team needs at least two players"),
+    ("Charu, Bela", "Charu", "4: a team needs at least two bowlers"),
+    ("Charu, Bela", "Charu, Pia", "4: Pia doesn't play for Kites"),
+    ("bowlers Sana, Rani\n", "", "6: the feed ends where 'bowlers' was expected"),
+  )
+
+  expect refusal(small_heading.replace(from, to)) == expected
+}
+
+test "an empty feed is refused" {
+  expect refusal("") == "1: the feed ends where 'overs' was expected"
+}
