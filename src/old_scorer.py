@@ -1,6 +1,10 @@
 """The Python side of old_scorer.stet. It only converts values, and the scorer is in legacy/."""
 from cricket import feed
-from stet import Amendment, BadFeed, Delivery, Event, Feed, Fixture, Outcome, Team
+from cricket.scorer import Scorer
+from stet import (
+    Amendment, BadFeed, Batter, Bowler, Delivery, Event, Feed, Fixture, InningsCard, Outcome, Score,
+    Scorecard, Status, Team,
+)
 
 
 def validate(text):
@@ -11,6 +15,13 @@ def validate(text):
 
     teams = [Team(team.name, team.players, team.bowlers) for team in match.teams]
     return Feed(Fixture(match.overs, teams), [event_to_stet(event) for event in match.events])
+
+
+def score(fixture, events):
+    scorer = Scorer(fixture.overs, [feed.Team(*team) for team in fixture.teams])
+    for event in events:
+        scorer.apply(event_from_stet(event))
+    return Scorecard([innings_to_stet(innings) for innings in scorer.innings])
 
 
 def event_to_stet(event):
@@ -32,3 +43,46 @@ def outcome_to_stet(outcome):
             return Outcome.out(outcome.batter)
         case "void":
             return Outcome.void
+
+
+def event_from_stet(event):
+    match event:
+        case Event.ball(delivery):
+            return feed.Ball(delivery.innings, outcome_from_stet(delivery.outcome))
+        case Event.amend(amendment):
+            return feed.Amend(amendment.number, outcome_from_stet(amendment.outcome))
+
+
+def outcome_from_stet(outcome):
+    match outcome:
+        case Outcome.runs(runs):
+            return feed.Outcome("runs", runs)
+        case Outcome.wide(runs):
+            return feed.Outcome("wide", runs)
+        case Outcome.no_ball(runs):
+            return feed.Outcome("noball", runs)
+        case Outcome.out(batter):
+            return feed.Outcome("out", batter=batter)
+        case Outcome.void:
+            return feed.Outcome("void")
+
+
+def innings_to_stet(innings):
+    return InningsCard(
+        total=innings.total,
+        wickets=innings.wickets,
+        extras=innings.extras,
+        balls=innings.balls,
+        batters=[Batter(batter.runs, batter.balls, status_of(batter)) for batter in innings.batters],
+        bowlers=[Bowler(bowler.balls, bowler.runs, bowler.wickets) for bowler in innings.bowlers],
+        striker=innings.striker,
+        non_striker=innings.non_striker,
+        bowler=innings.bowler,
+        after_overs=[Score(runs, wickets) for runs, wickets in innings.after_overs],
+    )
+
+
+def status_of(batter):
+    if batter.dismissed_by is not None:
+        return Status.out(batter.dismissed_by)
+    return Status.not_out if batter.has_batted else Status.waiting

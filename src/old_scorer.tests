@@ -1,4 +1,5 @@
-import ./helpers { amend, balls, small_fixture, small_heading }
+import ./game { Outcome, Score }
+import ./helpers { amend, balls, dots, small_fixture, small_heading }
 
 test "a feed is read as its fixture and its events" {
   feed = OldScorer.validate(
@@ -74,4 +75,18 @@ test "a bad heading is refused, with its line" {
 
 test "an empty feed is refused" {
   expect refusal("") == "1: the feed ends where 'overs' was expected"
+}
+
+test "the old scorer patches the amended delivery, and leaves what followed it" {
+  events = balls([Outcome.runs(1), Outcome.runs(4)] + dots(4)) + amend(1, :runs(2))
+  card = OldScorer.score(small_fixture(2), events).innings[0]
+  expect card.total == 6
+  expect card.batters.map(batter => batter.runs) == [2, 4, 0]  // The first batter really has all 6.
+  expect card.after_overs == [Score { runs: 5, wickets: 0 }]
+}
+
+test "the old scorer drops a delivery after the innings is over, and any amendment to it" {
+  events = balls(dots(6) + [Outcome.runs(4)]) + amend(7, :runs(6))
+  expect OldScorer.score(small_fixture(1), events)
+    == OldScorer.score(small_fixture(1), balls(dots(6)))
 }

@@ -1,5 +1,7 @@
 import ./game { Bowler, Outcome, Score }
 import ./helpers { amend, balls, dots, small_fixture }
+import ./invented { invent }
+import ./old_scorer { OldScorer }
 import ./play { Impossible }
 
 fn play_of(events: [Event]) -> Play {
@@ -44,4 +46,15 @@ test "an amendment to the first innings can end the chase sooner" {
 test "the last amendment to a delivery stands" {
   entered = balls([:runs(1), :runs(4)])
   expect play_of(entered + amend(1, :void) + amend(1, :runs(1))) == play_of(entered)
+}
+
+// The old scorer shares no code with this one, and is right as long as nothing is amended.
+test "an amended match has the scorecard that the old scorer gives one entered correctly" {
+  game = invent(each(0..300))
+  var scorer = Scorer(game.fixture)
+  for event in game.events { scorer.apply(event) }
+
+  correct = game.truth.map(delivery => Event.ball(delivery))
+  expect scorer.play.impossible() is none
+  expect scorer.play.scorecard() == OldScorer.score(game.fixture, correct)
 }

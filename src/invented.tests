@@ -1,0 +1,65 @@
+// Invents matches for tests, and enters them as a hurried operator would.
+import random
+import ./game { Amendment, Delivery, Event, Fixture, InningsIndex, Outcome, Team }
+import ./play { Play }
+
+pub data Invented {
+  fixture: Fixture,
+  truth: List<Delivery>,  // what really happened
+  events: List<Event>,    // with mistakes, each of which is amended sooner or later
+}
+
+pub fn invent(seed: Int) -> Invented {
+  var rng = random.new(seed)
+  fixture = Fixture { overs: 1 + rng.below(4), teams: [team(edit rng, "A"), team(edit rng, "B")] }
+  truth = play_out(edit rng, fixture)
+  Invented { fixture, truth, events: enter_hurriedly(edit rng, fixture, truth) }
+}
+
+fn team(edit rng: random.Rng, name: Str) -> Team {
+  players = List.filled_by(2 + rng.below(5), position => "{name}{position + 1}")
+  Team { name, players, bowlers: players.last_items(2 + rng.below(2)) }
+}
+
+fn any_outcome(edit rng: random.Rng, striker: Str) -> Outcome {
+  match rng.below(12) {
+    0 => :out(striker)
+    1 => :wide(rng.below(7))
+    2 => :no_ball(rng.below(7))
+    3 => :void
+    else => :runs(rng.below(7))
+  }
+}
+
+// Bowls until the match is over.
+fn play_out(edit rng: random.Rng, fixture: Fixture) -> List<Delivery> {
+  var play = Play(fixture), truth = List<Delivery>()
+  loop {
+    innings: InningsIndex = if play.first.card.ending(fixture.overs) is none { 0 } else { 1 }
+    striker = fixture.batting(innings).players[play.scorecard().innings[innings].striker]
+    delivery = Delivery { innings, outcome: any_outcome(edit rng, striker) }
+    play.advance(fixture, delivery)
+    if play.objection is not none { return truth }
+    truth.push(delivery)
+  }
+}
+
+fn enter_hurriedly(edit rng: random.Rng, fixture: Fixture, truth: [Delivery]) -> List<Event> {
+  var events = List<Event>(), owed = List<Amendment>()
+  for at, delivery in truth {
+    var entered = delivery
+    if rng.chance(0.1) {
+      players = fixture.batting(delivery.innings).players
+      anyone = players[rng.below(players.size)]
+      entered.outcome = any_outcome(edit rng, anyone)
+      owed.push(Amendment { number: at + 1, outcome: delivery.outcome })
+    }
+
+    events.push(:ball(entered))
+    if not owed.is_empty() and rng.chance(0.2) {
+      events.push(:amend(owed.remove(rng.below(owed.size))))
+    }
+  }
+
+  events + owed.map(amendment => Event.amend(amendment))
+}
