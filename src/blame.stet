@@ -1,0 +1,135 @@
+// Finds the deliveries that are responsible for each difference between the two scorecards.
+//
+// It does that by experiment. The old scorer is given the match again and again, with one more
+// mistake put right each time, and a row is blamed on the steps that change it. What still differs
+// when no amendment is left is a disagreement about scoring itself.
+import ./game { DeliveryNumber, Event, Fixture, Scorecard }
+import ./old_scorer { OldScorer }
+import ./play { replay }
+import ./rows { Row }
+import ./scorer { Scorer }
+
+pub type Cause =
+  | amended(DeliveryNumber)     // the old scorer mishandled an amendment to it
+  | impossible(DeliveryNumber)  // the new scorer stopped there, and the old one didn't
+  | scored(DeliveryNumber)      // they score it differently, even if it's entered correctly
+  | before_play                 // they disagree before a ball is bowled
+
+pub data Comparison { row: Row, old_cell: Text, new_cell: Text, causes: List<Cause> }
+
+// The old scorer's answer after one step of the experiment.
+data Trial { cause: Cause, card: Scorecard }
+
+// Both scorers' answers for the same deliveries, entered correctly.
+data Snapshot { old_card: Scorecard, new_card: Scorecard }
+
+// Compares every row. The scorer has to have been given exactly these events.
+pub fn compare(scorer: Scorer, events: [Event]) -> List<Comparison> {
+  // Every difference has a cause, and nothing is blamed for a row that agrees.
+  claim every each in result { each.causes.is_empty() == (each.old_cell == each.new_cell) }
+
+  fixture = scorer.fixture
+  old_card = OldScorer.score(fixture, events)
+  new_card = scorer.play.scorecard()
+  trials = run_trials(scorer, events)
+  is_explained = (trials.last()?.card else old_card) == new_card
+  snapshots = if is_explained { [] } else { ball_by_ball(scorer) }
+
+  var comparisons = List<Comparison>()
+  for row in rows.of_either(fixture, old_card, new_card) {
+    old_cell = row.cell(fixture, old_card)
+    new_cell = row.cell(fixture, new_card)
+    cells = [copy old_cell] + trials.map(trial => row.cell(fixture, trial.card)) + [copy new_cell]
+    causes = lasting_changes(cells).map(step => {
+      trials.get(step)?.cause else scoring_cause(fixture, row, snapshots)
+    })
+
+    comparisons.push(Comparison { row, old_cell, new_cell, causes })
+  }
+
+  comparisons
+}
+
+// First cuts the match off where the new scorer stopped, if it did. Then enters each amended
+// delivery correctly in place of its amendments, earliest first.
+fn run_trials(scorer: Scorer, events: [Event]) -> List<Trial> {
+  var trials = List<Trial>()
+  if scorer.play.impossible() is some(impossible) {
+    card = OldScorer.score(scorer.fixture, put_right(scorer, events, 0))
+    trials.push(Trial { cause: :impossible(impossible.number), card })
+  }
+
+  var amended = Set<DeliveryNumber>()
+  for event in events {
+    if event is :amend(amendment) and amendment.number <= scorer.play.scored {
+      amended.add(amendment.number)
+    }
+  }
+
+  for number in amended.keys().sorted() {
+    card = OldScorer.score(scorer.fixture, put_right(scorer, events, number))
+    trials.push(Trial { cause: :amended(number), card })
+  }
+
+  trials
+}
+
+// The events about the deliveries that the new scorer scored, as they'd have been if the first
+// `count` of those had been entered correctly.
+fn put_right(scorer: Scorer, events: [Event], count: Int) -> List<Event> {
+  var kept = List<Event>(), entered = 0
+  for event in events {
+    match event {
+      :ball(_) => {
+        entered += 1
+        if entered <= count {
+          kept.push(:ball(scorer.deliveries[entered - 1]))
+        } else if entered <= scorer.play.scored {
+          kept.push(event)
+        }
+      }
+      :amend(amendment) => if count < amendment.number <= scorer.play.scored { kept.push(event) }
+    }
+  }
+
+  kept
+}
+
+// Returns the steps that lead from the first cell to the last, where step n is from cell n to the
+// next. Steps that only lead back to an earlier cell are left out.
+fn lasting_changes(cells: [Text]) -> List<Size> {
+  require not cells.is_empty()
+  claim result.is_empty() == (cells[0] == cells[cells.size - 1])
+  claim every step in result { step + 1 < cells.size and cells[step] != cells[step + 1] }
+
+  var steps = List<Size>(), at = 0
+  while cells[at] != cells[cells.size - 1] {
+    current = cells[at]
+    last_seen = cells.find_last_where(cell => cell == current) else panic("it's among the cells")
+    steps.push(last_seen)
+    at = last_seen + 1
+  }
+
+  steps
+}
+
+// Has one snapshot before play, and one after each delivery that the new scorer scored.
+fn ball_by_ball(scorer: Scorer) -> List<Snapshot> {
+  List.filled_by(scorer.play.scored + 1, count => {
+    deliveries = scorer.deliveries[..count]
+    events = deliveries.map(delivery => Event.ball(delivery))
+    Snapshot {
+      old_card: OldScorer.score(scorer.fixture, events),
+      new_card: replay(scorer.fixture, deliveries).scorecard(),
+    }
+  })
+}
+
+// Names the delivery after which the scorers never agreed about this row again.
+fn scoring_cause(fixture: Fixture, row: Row, snapshots: [Snapshot]) -> Cause {
+  agreed = snapshots.find_last_where(snapshot => {
+    row.cell(fixture, snapshot.old_card) == row.cell(fixture, snapshot.new_card)
+  })
+
+  if agreed is some(count) { :scored(count + 1) } else { :before_play }
+}

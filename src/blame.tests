@@ -1,0 +1,95 @@
+import ./game { Outcome }
+import ./helpers { amend, balls, dots, small_fixture }
+import ./invented { invent }
+import ./old_scorer { BadFeed, Feed }
+
+fn differences(fixture: Fixture, events: [Event]) -> List<Comparison> {
+  var scorer = Scorer(fixture)
+  for event in events { scorer.apply(event) }
+  compare(scorer, events).filter(each => each.old_cell != each.new_cell)
+}
+
+// The causes for each row that differs, by its label.
+fn blamed(events: [Event]) -> Map<Text, List<Cause>> {
+  fixture = small_fixture(2)
+  Map.of(differences(fixture, events), each => (each.row.label(fixture), each.causes))
+}
+
+test "an amendment that the old scorer patches well causes no difference" {
+  expect blamed(balls([:runs(4), :runs(1)]) + amend(1, :runs(6))).is_empty()
+}
+
+test "the amended delivery is blamed, and not the later one that was given to the wrong batter" {
+  found = blamed(balls([:runs(0), :runs(1)]) + amend(2, :runs(2)) + balls([:runs(4)]))
+  expect found.keys() == ["Asha", "Bela", "On the field"]
+  expect found.all((_, causes) => causes == [Cause.amended(2)])
+}
+
+test "each row is blamed only on the amendments that touch it" {
+  entered = balls([Outcome.runs(4)] + dots(5) + [Outcome.runs(1), Outcome.runs(4)])
+  found = blamed(entered + amend(7, :runs(2)) + amend(1, :runs(6)))
+  expect found.get("After over 1") == [Cause.amended(1)]
+  expect found.get("Asha") == [Cause.amended(7)]
+  expect not found.has("Total")
+}
+
+test "two amendments can share a row, and are listed earliest first" {
+  found = blamed(balls(dots(6)) + amend(5, :runs(2)) + amend(2, :runs(4)))
+  expect found.get("After over 1") == [Cause.amended(2), Cause.amended(5)]
+}
+
+test "amendments that cancel out aren't blamed" {
+  entered = balls([Outcome.runs(4), Outcome.runs(6)] + dots(4))
+  found = blamed(entered + amend(1, :runs(6)) + amend(2, :runs(4)) + amend(3, :runs(2)))
+  expect found.get("After over 1") == [Cause.amended(3)]
+}
+
+test "what the old scorer counts from an impossible delivery on is blamed on that delivery" {
+  entered = balls([:runs(1), :out("Bela"), :runs(4)])
+  found = blamed(entered + amend(1, :runs(2)) + amend(3, :runs(6)))
+  expect found.get("Total") == [Cause.impossible(2)]
+  expect found.get("On the field") == [Cause.impossible(2), Cause.amended(1)]
+}
+
+test "only deliveries that were amended are blamed" {
+  game = invent(each(0..200))
+  for difference in differences(game.fixture, game.events) {
+    for cause in difference.causes {
+      expect cause is :amended(number)
+        and game.events.any(event => event is :amend(amendment) and amendment.number == number)
+    }
+  }
+}
+
+test "a feed that's cut short is still explained by its amendments and its impossible delivery" {
+  game = invent(each(0..200))
+  for difference in differences(game.fixture, game.events[..game.events.size * 2 / 3]) {
+    expect difference.causes.all(cause => cause is :amended(_) | :impossible(_))
+  }
+}
+
+// An old scorer that gives two extras for a wide, and may start with some.
+type GenerousScorer { head_start: Int = 0 }
+
+GenerousScorer is OldScorer {
+  fn validate(self, _text: Str) -> Feed { fail BadFeed { line: 1, reason: "it only scores" } }
+
+  fn score(self, fixture: Fixture, events: [Event]) -> Scorecard {
+    var scorer = Scorer(fixture)
+    for event in events { scorer.apply(event) }
+    var card = scorer.play.scorecard()
+    card.innings[0].extras += @head_start
+      + scorer.deliveries.count(each => each.outcome is :wide(_))
+    card
+  }
+}
+
+test "a fault in the old scoring is traced to its delivery" with OldScorer = GenerousScorer {} {
+  found = blamed(balls([:runs(1), :runs(0), :wide(0), :runs(4)]) + amend(1, :runs(2)))
+  expect found.keys() == ["Extras"] and found.get("Extras") == [Cause.scored(3)]
+}
+
+test "no delivery is blamed for an earlier fault"
+    with OldScorer = GenerousScorer { head_start: 1 } {
+  expect blamed(balls(dots(2))).get("Extras") == [Cause.before_play]
+}
