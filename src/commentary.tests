@@ -1,0 +1,45 @@
+import ./helpers { amend, balls, dots, small_fixture }
+
+fn remarks_on(events: [Event]) -> List<Text> {
+  follow(Feed { fixture: small_fixture(1), events }).remarks
+}
+
+test "each amendment is told, from what the delivery last was" {
+  events = balls([:runs(1)]) + amend(1, :wide(0)) + amend(1, :no_ball(4)) + amend(1, :void)
+  expect remarks_on(events) == [
+    "Delivery 1 is amended from 1 run to a wide.",
+    "Delivery 1 is amended from a wide to a no-ball + 4.",
+    "Delivery 1 is amended from a no-ball + 4 to void.",
+  ]
+}
+
+test "an impossible delivery is named once, until the last of them is mended" {
+  events = balls([:runs(1), :out("Bela"), :runs(1), :out("Asha")])
+    + amend(1, :runs(2))
+    + balls([:void])
+    + amend(2, :out("Asha"))
+    + amend(4, :out("Bela"))
+  expect remarks_on(events) == [
+    "Delivery 1 is amended from 1 run to 2 runs.",
+    "  Delivery 2 has become impossible: Bela is given out, but Asha was on strike.",
+    "Delivery 2 is amended from Bela out to Asha out.",
+    "  Delivery 4 is impossible: Asha is given out, but Bela was on strike.",
+    "Delivery 4 is amended from Asha out to Bela out.",
+    "  Every delivery is possible again.",
+  ]
+}
+
+test "a delivery that's impossible as it arrives counts once an earlier one is amended" {
+  expect remarks_on(balls(dots(7)) + amend(3, :wide(1))) == [
+    "Delivery 7 is impossible: the last over had already ended.",
+    "Delivery 3 is amended from 0 runs to a wide + 1.",
+    "  Every delivery is possible again.",
+  ]
+}
+
+test "a ball taken out of the first innings makes the chase impossible" {
+  expect remarks_on(balls(dots(6), dots(2)) + amend(6, :no_ball(0))) == [
+    "Delivery 6 is amended from 0 runs to a no-ball.",
+    "  Delivery 7 has become impossible: the first innings hadn't ended.",
+  ]
+}
