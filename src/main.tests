@@ -76,3 +76,19 @@ test "a name can't send control characters to the terminal" with scenarios {
     expect refusal.contains("[2J") and not refusal.contains("\u{1b}")
   })
 }
+
+test "with no feed, both scorers are given the invented match" with scenarios {
+  with_tool(() => {
+    result = run_command("")
+    expect result.exit_code == 1 and result.stderr == ""
+
+    // The new scorer's figures here were worked out by hand.
+    lines = result.stdout.lines().map(line => line.words().list().join(" "))
+    expect lines.has("Arjun 22 (9) not out 27 (10) not out delivery 2, delivery 8")
+    expect lines.has("Pranav bowling 0 for 13 (0.5) 0 for 15 (1.0) delivery 8")
+    expect lines.has("After over 2 25/0 28/0 delivery 8")
+    expect lines.has("Lokesh 0 (1) b Dev 0 (2) b Eshan delivery 24")
+    expect lines.has("Result Deccan Dynamos won by 2 wickets Deccan Dynamos won by 2 wickets")
+    expect lines.last() == "The scorecards differ in 7 rows."
+  })
+}
