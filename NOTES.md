@@ -12,3 +12,13 @@
 3. An amended match gives exactly the scorecard of one entered correctly, or names the later delivery that has become impossible.
 4. Neither scorer is given an event that the old scorer's validation refuses.
 5. Every difference between the scorecards is printed, with a delivery that's responsible for it.
+
+## Other rules
+- The first line that validation refuses ends the run, and no scorecard is printed.
+- A no-ball counts as a ball faced, and a wide doesn't. Both are charged to the bowler in full.
+- All of a winning delivery's runs count.
+- A new batter takes the dismissed striker's end.
+- A void entry is never impossible, and keeps its number and its innings, so it can be amended back.
+- A feed may stop at any point in the match. The chase isn't printed until either scorer has a run or a legal ball in it.
+- Names are matched exactly, except that a run of spaces counts as one. A player's name can't have a comma.
+- The old scorer's faults are kept on purpose: it only patches amendments, silently drops a delivery after its innings is over, and never finds one impossible.
