@@ -68,6 +68,33 @@ test "a feed that's cut short is still explained by its amendments and its impos
   }
 }
 
+test "no figure differs without its row being listed" {
+  game = invent(each(0..200))
+  old_card = OldScorer.score(game.fixture, game.events)
+  new_card = replay(game.fixture, game.truth).scorecard()
+  listed = differences(game.fixture, game.events).map(each => each.row)
+
+  for innings in 0..2 {
+    (theirs, ours) = (old_card.innings[innings], new_card.innings[innings])
+    for at, batter in ours.batters {
+      expect listed.has(:figure(innings, :batter(at))) == (batter != theirs.batters[at])
+    }
+
+    for at, bowler in ours.bowlers {
+      expect listed.has(:figure(innings, :bowler(at))) == (bowler != theirs.bowlers[at])
+    }
+
+    for at in 0..game.fixture.overs {
+      is_different = ours.after_overs.get(at) != theirs.after_overs.get(at)
+      expect listed.has(:figure(innings, :after_over(at))) == is_different
+    }
+
+    expect listed.has(:figure(innings, :extras)) == (ours.extras != theirs.extras)
+    expect listed.has(:figure(innings, :total))
+      == ((ours.total, ours.wickets, ours.balls) != (theirs.total, theirs.wickets, theirs.balls))
+  }
+}
+
 // An old scorer that gives two extras for a wide, and may start with some.
 type GenerousScorer { head_start: Int = 0 }
 
