@@ -1,6 +1,6 @@
-import ./game { Outcome }
+import ./game { InningsCard, Outcome }
 import ./helpers { amend, balls, dots, small_fixture }
-import ./invented { invent }
+import ./invented { invent, muddle }
 import ./old_scorer { BadFeed, Feed }
 
 fn differences(fixture: Fixture, events: [Event]) -> List<Comparison> {
@@ -68,11 +68,21 @@ test "a feed that's cut short is still explained by its amendments and its impos
   }
 }
 
-test "no figure differs without its row being listed" {
-  game = invent(each(0..200))
-  old_card = OldScorer.score(game.fixture, game.events)
-  new_card = replay(game.fixture, game.truth).scorecard()
-  listed = differences(game.fixture, game.events).map(each => each.row)
+// The positions of the bowler, the striker and the non-striker, unless the innings is over.
+fn on_field(fixture: Fixture, scorecard: Scorecard, innings: Int) -> (Size, Size, Size)? {
+  card: InningsCard = scorecard.innings[innings]
+  has_won = innings == 1 and card.total > scorecard.innings[0].total
+  if has_won or card.wickets + 1 >= card.batters.size or card.balls >= 6 * fixture.overs {
+    return none
+  }
+
+  (card.bowler, card.striker, card.non_striker)
+}
+
+// Expects that the rows which are marked as different are exactly those whose figures differ.
+fn expect_every_difference(fixture: Fixture, events: [Event], new_card: Scorecard) {
+  old_card = OldScorer.score(fixture, events)
+  listed = differences(fixture, events).map(each => each.row)
 
   for innings in 0..2 {
     (theirs, ours) = (old_card.innings[innings], new_card.innings[innings])
@@ -84,7 +94,7 @@ test "no figure differs without its row being listed" {
       expect listed.has(:figure(innings, :bowler(at))) == (bowler != theirs.bowlers[at])
     }
 
-    for at in 0..game.fixture.overs {
+    for at in 0..=events.size {
       is_different = ours.after_overs.get(at) != theirs.after_overs.get(at)
       expect listed.has(:figure(innings, :after_over(at))) == is_different
     }
@@ -92,7 +102,32 @@ test "no figure differs without its row being listed" {
     expect listed.has(:figure(innings, :extras)) == (ours.extras != theirs.extras)
     expect listed.has(:figure(innings, :total))
       == ((ours.total, ours.wickets, ours.balls) != (theirs.total, theirs.wickets, theirs.balls))
+    expect listed.has(:figure(innings, :on_field))
+      == (on_field(fixture, new_card, innings) != on_field(fixture, old_card, innings))
   }
+}
+
+test "no figure differs without its row being listed" {
+  game = invent(each(0..200))
+  expect_every_difference(game.fixture, game.events, replay(game.fixture, game.truth).scorecard())
+}
+
+test "no figure differs without its row being listed, wherever a muddled feed stops" {
+  feed = muddle(each(0..100))
+  var scorer = Scorer(feed.fixture)
+  for at, event in feed.events {
+    scorer.apply(event)
+    expect_every_difference(feed.fixture, feed.events[..at + 1], scorer.play.scorecard())
+  }
+}
+
+test "a chase whose only delivery was made void still shows what the old scorer left of it" {
+  wicket = blamed(balls(dots(12), [:out("Pia")]) + amend(13, :void))
+  expect wicket.keys() == ["Sana", "On the field"]
+  expect wicket.all((_, causes) => causes == [Cause.amended(13)])
+
+  single = blamed(balls([Outcome.runs(4)] + dots(11), [:runs(1)]) + amend(13, :void))
+  expect single.keys() == ["On the field"]
 }
 
 // An old scorer that gives two extras for a wide, and may start with some.

@@ -1,6 +1,7 @@
 // Invents matches for tests, and enters them as a hurried operator would.
 import random
 import ./game { Amendment, Delivery, Event, Fixture, InningsIndex, Outcome, Team }
+import ./old_scorer { Feed }
 import ./play { Play }
 
 pub data Invented {
@@ -62,4 +63,34 @@ fn enter_hurriedly(edit rng: random.Rng, fixture: Fixture, truth: [Delivery]) ->
   }
 
   events + owed.map(amendment => Event.amend(amendment))
+}
+
+// A short feed that validation would accept, but that needn't make sense. Any delivery may be
+// impossible, an amendment may be wrong, and the chase may begin at any time.
+pub fn muddle(seed: Int) -> Feed {
+  var rng = random.new(seed)
+  fixture = Fixture { overs: 1 + rng.below(2), teams: [team(edit rng, "A"), team(edit rng, "B")] }
+
+  var events = List<Event>(), entered = List<InningsIndex>(), innings: InningsIndex = 0
+  for _ in 0..30 {
+    if rng.chance(0.1) { innings = 1 }
+    if not entered.is_empty() and rng.chance(0.4) {
+      // Most amendments are to one of the last few deliveries.
+      reach = if rng.chance(0.7) { min(2, entered.size) } else { entered.size }
+      number = entered.size - rng.below(reach)
+      outcome = muddled_outcome(edit rng, fixture.batting(entered[number - 1]))
+      events.push(:amend(Amendment { number, outcome }))
+    } else {
+      outcome = muddled_outcome(edit rng, fixture.batting(innings))
+      events.push(:ball(Delivery { innings, outcome }))
+      entered.push(innings)
+    }
+  }
+
+  Feed { fixture, events }
+}
+
+fn muddled_outcome(edit rng: random.Rng, batting: Team) -> Outcome {
+  anyone = batting.players[rng.below(batting.players.size)]
+  if rng.chance(0.15) { :void } else { any_outcome(edit rng, anyone) }
 }

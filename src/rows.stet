@@ -9,7 +9,8 @@ pub type Row = figure(InningsIndex, Figure) | result
 pub fn of_either(fixture: Fixture, a: Scorecard, b: Scorecard) -> List<Row> {
   var rows = List<Row>()
   for innings in 0..2 {
-    if innings == 1 and not has_begun(a.innings[1]) and not has_begun(b.innings[1]) { break }
+    // A patch can take the chase back to no runs and no balls, and leave its batters moved.
+    if innings == 1 and not has_begun(a.innings[1]) and a.innings[1] == b.innings[1] { break }
 
     var figures = List.filled_by(fixture.batting(innings).players.size, at => Figure.batter(at))
     figures.push(:extras)
