@@ -1,5 +1,6 @@
 // Scores one innings, a delivery at a time.
 import ./game { Batter, Bowler, InningsCard, Outcome, Score, balls_per_over }
+import ./laws
 
 pub type Innings { pub readonly card: InningsCard }
   // The team total always equals the batters' runs plus extras.
@@ -13,8 +14,14 @@ pub type Innings { pub readonly card: InningsCard }
   // An over is six legal balls.
   claim @card.balls >= 0 and @card.after_overs.size == @card.balls / 6
 
+  // Two different batters are at the crease, and neither is still to come in.
+  claim @card.striker != @card.non_striker
+  claim max(@card.striker, @card.non_striker) < min(@card.wickets + 2, @card.batters.size)
+  claim @card.bowler < @card.bowlers.size
+
 pub fn Innings.new(batter_count: Size, bowler_count: Size) -> Innings {
   require batter_count >= 2 and bowler_count >= 1
+  claim laws.is_unstarted(result.card, batter_count, bowler_count)
 
   var batters = List.filled(batter_count, Batter {})
   batters[0].status = :not_out
@@ -24,6 +31,8 @@ pub fn Innings.new(batter_count: Size, bowler_count: Size) -> Innings {
 
 // The caller decides whether the delivery was possible.
 pub fn Innings.bowl(edit self, outcome: Outcome) {
+  claim laws.is_scored(old @card, outcome, @card)
+
   // An illegal delivery never advances the over, and a legal one always does.
   claim match outcome {
     :wide(_) | :no_ball(_) | :void => {
