@@ -19,6 +19,22 @@ pub type Innings { pub readonly card: InningsCard }
   claim max(@card.striker, @card.non_striker) < min(@card.wickets + 2, @card.batters.size)
   claim @card.bowler < @card.bowlers.size
 
+  // The batters come in in order, and one who hasn't yet has no runs and no balls.
+  claim every at, batter in @card.batters {
+    if at < @card.wickets + 2 { batter.status is not :waiting } else { batter == Batter {} }
+  }
+
+  // Each wicket is one batter's, and there's always one left.
+  claim @card.wickets == @card.batters.count(batter => batter.status is :out(_))
+  claim @card.wickets < @card.batters.size
+
+  // Until the side is all out, those who are not out are exactly the two at the crease.
+  claim if @card.wickets + 1 < @card.batters.size {
+    every at, batter in @card.batters {
+      (batter.status is :not_out) == (at == @card.striker or at == @card.non_striker)
+    }
+  }
+
 pub fn Innings.new(batter_count: Size, bowler_count: Size) -> Innings {
   require batter_count >= 2 and bowler_count >= 1
   claim laws.is_unstarted(result.card, batter_count, bowler_count)
@@ -31,7 +47,13 @@ pub fn Innings.new(batter_count: Size, bowler_count: Size) -> Innings {
 
 // The caller decides whether the delivery was possible.
 pub fn Innings.bowl(edit self, outcome: Outcome) {
+  proved require outcome is :void or @card.wickets + 1 < @card.batters.size
   claim laws.is_scored(old @card, outcome, @card)
+
+  // Nobody loses a run, and a batter who's out never bats again.
+  claim every at, was in old @card.batters {
+    @card.batters[at].runs >= was.runs and if was.status is :out(_) { @card.batters[at] == was }
+  }
 
   // An illegal delivery never advances the over, and a legal one always does.
   claim match outcome {
