@@ -5,6 +5,7 @@ import ./laws
 pub type Innings { pub readonly card: InningsCard }
   // The team total always equals the batters' runs plus extras.
   claim @card.total == @card.batters.sum(batter => batter.runs) + @card.extras
+  claim @card.extras >= 0 and every batter in @card.batters { batter.runs >= 0 }
 
   // Every run, legal ball and wicket belongs to a bowler.
   claim @card.total == @card.bowlers.sum(bowler => bowler.runs)

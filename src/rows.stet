@@ -1,4 +1,6 @@
 // Words a scorecard as rows. Two scorecards differ where their rows do.
+part proofs/rows
+
 import ./game { Batter, Fixture, InningsCard, InningsIndex, Scorecard, Team, balls_per_over }
 
 // Batters, bowlers and overs are given by position.
@@ -53,8 +55,8 @@ pub fn Row.cell(self, fixture: Fixture, scorecard: Scorecard) -> Text {
   card = scorecard.innings[innings]
   match figure {
     :batter(at) => batter_text(card.batters[at], fixture.bowling(innings))
-    :extras => "{card.extras}"
-    :total => "{card.total}/{card.wickets} ({overs_text(card.balls)})"
+    :extras => extras_text(card)
+    :total => total_text(card)
     :bowler(at) => {
       bowler = card.bowlers[at]
       "{bowler.wickets} for {bowler.runs} ({overs_text(bowler.balls)})"
@@ -71,11 +73,33 @@ pub fn Row.cell(self, fixture: Fixture, scorecard: Scorecard) -> Text {
 }
 
 fn batter_text(batter: Batter, fielding: Team) -> Text {
+  claim if batter.runs >= 0 {
+    runs_shown(result) == if batter.status is :waiting { 0 } else { batter.runs }
+  } by {
+    if batter.runs >= 0 and batter.status is not :waiting { shows_runs(result, batter.runs) }
+  }
+
   match batter.status {
     :waiting => "-"
     :not_out => "{batter.runs} ({batter.balls}) not out"
     :out(bowler) => "{batter.runs} ({batter.balls}) b {fielding.bowlers[bowler]}"
   }
+}
+
+fn extras_text(card: InningsCard) -> Text {
+  claim if card.extras >= 0 { runs_shown(result) == card.extras } by {
+    shows_runs(result, card.extras)
+  }
+
+  "{card.extras}"
+}
+
+fn total_text(card: InningsCard) -> Text {
+  claim if card.total >= 0 { runs_shown(result) == card.total } by {
+    shows_runs(result, card.total)
+  }
+
+  "{card.total}/{card.wickets} ({overs_text(card.balls)})"
 }
 
 fn overs_text(balls: Int) -> Text { "{balls / balls_per_over}.{balls % balls_per_over}" }

@@ -1,0 +1,46 @@
+// What a reader can rely on in the wording of the rows.
+part of rows
+
+import ../play { Play }
+
+// The number that a cell starts with, or 0 if it starts with none, as a reader would take it.
+spec fn runs_shown(cell: [u8]) -> Int {
+  opaque
+  value_of_digits(cell[..cell.skip(0, ascii_set("0123456789"))], 10)
+}
+
+proof fn shows_runs(cell: [u8], runs: Int) {
+  require runs >= 0, appears_at(cell, decimal(runs), 0)
+  require cell.size == decimal(runs).size or not '0' <= cell[decimal(runs).size] <= '9'
+  claim runs_shown(cell) == runs
+
+  number_reads_back_at(cell, 0, runs)
+}
+
+// The new scorer's total adds up as it's worded, though a batter who's waiting shows no figures.
+// `batters` is the innings' cell for each of its batters.
+pub proof fn total_adds_up(fixture: Fixture, play: Play, innings: InningsIndex, batters: [Text]) {
+  require batters.size == play.scorecard().innings[innings].batters.size
+  require every at in 0..batters.size {
+    Row.figure(innings, :batter(at)).cell(fixture, play.scorecard()) returns _
+  }
+
+  require every at, cell in batters {
+    Row.figure(innings, :batter(at)).cell(fixture, play.scorecard()) == cell
+  }
+
+  claim runs_shown(Row.figure(innings, :total).cell(fixture, play.scorecard()))
+    == batters.sum(cell => runs_shown(cell))
+      + runs_shown(Row.figure(innings, :extras).cell(fixture, play.scorecard()))
+
+  card = play.scorecard().innings[innings]
+  prove card.total == card.batters.sum(batter => batter.runs) + card.extras
+  prove every batter in card.batters {
+    batter.runs >= 0 and (batter.status is not :waiting or batter.runs == 0)
+  }
+
+  prove card.total >= 0 and card.extras >= 0
+  prove every at, cell in batters { runs_shown(cell) == card.batters[at].runs }
+  prove batters.map(cell => runs_shown(cell)) == card.batters.map(batter => batter.runs)
+  prove batters.sum(cell => runs_shown(cell)) == card.batters.sum(batter => batter.runs)
+}
