@@ -2,7 +2,7 @@
 //
 // It calls none of the scorer's helpers and uses none of its constants, on purpose, so that a slip
 // in one of those can't change the rule as well.
-import ./game { Batter, Bowler, InningsCard, Outcome }
+import ./game { Batter, Bowler, Delivery, Fixture, InningsCard, InningsIndex, Outcome, Scorecard }
 
 spec fn legal_balls(outcome: Outcome) -> Int {
   if outcome is :runs(_) | :out(_) { 1 } else { 0 }
@@ -125,4 +125,37 @@ spec fn closes_over(before: InningsCard, outcome: Outcome, after: InningsCard) -
     and after.after_overs[..overs] == before.after_overs
     and after.after_overs[overs].runs == after.total
     and after.after_overs[overs].wickets == after.wickets
+}
+
+pub spec fn is_all_out(card: InningsCard) -> Bool { card.wickets + 1 >= card.batters.size }
+pub spec fn has_no_overs_left(card: InningsCard, overs: Int) -> Bool { card.balls >= 6 * overs }
+
+pub spec fn is_chase_won(scorecard: Scorecard) -> Bool {
+  scorecard.innings[1].total > scorecard.innings[0].total
+}
+
+pub spec fn is_over(fixture: Fixture, scorecard: Scorecard, innings: InningsIndex) -> Bool {
+  card = scorecard.innings[innings]
+  is_all_out(card)
+    or has_no_overs_left(card, fixture.overs)
+    or (innings == 1 and is_chase_won(scorecard))
+}
+
+pub spec fn is_on_strike(
+  fixture: Fixture,
+  scorecard: Scorecard,
+  innings: InningsIndex,
+  name: Str,
+) -> Bool {
+  fixture.teams[innings].players.get(scorecard.innings[innings].striker) is some(striker)
+    and striker == name
+}
+
+// Whether this delivery can come next. An entry that's void can come anywhere.
+pub spec fn could_happen(fixture: Fixture, scorecard: Scorecard, delivery: Delivery) -> Bool {
+  if delivery.outcome is :void { return true }
+  if is_over(fixture, scorecard, delivery.innings) { return false }
+  if delivery.innings == 1 and not is_over(fixture, scorecard, 0) { return false }
+  :out(name) = delivery.outcome else return true
+  is_on_strike(fixture, scorecard, delivery.innings, name)
 }

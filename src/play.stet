@@ -1,6 +1,7 @@
 // Scores a match from its deliveries, and stops at the first one that couldn't have happened.
 import ./game { Delivery, DeliveryNumber, Ending, Fixture, InningsIndex, Scorecard }
 import ./innings { Innings }
+import ./laws
 
 pub type Objection =
   | innings_over(Ending)
@@ -17,6 +18,18 @@ pub type Play {
 }
 
 pub fn Play.new(fixture: Fixture) -> Play {
+  claim result.scored == 0 and result.objection is none
+  claim laws.is_unstarted(
+    result.first.card,
+    fixture.teams[0].players.size,
+    fixture.teams[1].bowlers.size,
+  )
+  claim laws.is_unstarted(
+    result.second.card,
+    fixture.teams[1].players.size,
+    fixture.teams[0].bowlers.size,
+  )
+
   Play { first: blank_innings(fixture, 0), second: blank_innings(fixture, 1) }
 }
 
@@ -24,9 +37,16 @@ fn blank_innings(fixture: Fixture, innings: InningsIndex) -> Innings {
   Innings(fixture.batting(innings).players.size, fixture.bowling(innings).bowlers.size)
 }
 
-pub fn Play.scorecard(self) -> Scorecard { Scorecard { innings: [@first.card, @second.card] } }
+pub fn Play.scorecard(self) -> Scorecard {
+  claim result.innings[0] == @first.card and result.innings[1] == @second.card
+
+  Scorecard { innings: [@first.card, @second.card] }
+}
 
 pub fn Play.impossible(self) -> Impossible? {
+  claim result?.objection == @objection
+  claim if result is some(impossible) { impossible.number == @scored + 1 }
+
   Impossible { number: @scored + 1, objection: try @objection }
 }
 
@@ -50,12 +70,49 @@ fn Play.objection_to(self, fixture: Fixture, delivery: Delivery) -> Objection? {
   if dismissed == striker { none } else { :not_on_strike(dismissed, striker) }
 }
 
+// What the objection tells the user about this delivery is so.
+spec fn is_true(
+  objection: Objection,
+  fixture: Fixture,
+  scorecard: Scorecard,
+  delivery: Delivery,
+) -> Bool {
+  card = scorecard.innings[delivery.innings]
+  match objection {
+    :innings_over(:all_out) => laws.is_all_out(card)
+    :innings_over(:overs_bowled) => laws.has_no_overs_left(card, fixture.overs)
+    :innings_over(:target_reached) => delivery.innings == 1 and laws.is_chase_won(scorecard)
+    :first_innings_unfinished => delivery.innings == 1 and not laws.is_over(fixture, scorecard, 0)
+    :not_on_strike(dismissed, striker) => {
+      delivery.outcome is :out(name)
+        and name == dismissed
+        and striker != dismissed
+        and laws.is_on_strike(fixture, scorecard, delivery.innings, striker)
+    }
+  }
+}
+
 // Nothing after an impossible delivery is scored, since nobody knows who faced it.
 pub fn Play.advance(edit self, fixture: Fixture, delivery: Delivery) {
   // A delivery is either scored or objected to, and an objection leaves the scorecard as it was.
   claim @scored == old @scored + if @objection is none { 1 } else { 0 }
   claim if @objection is not none { @first == old @first and @second == old @second }
   claim if old @objection is not none { @objection == old @objection }
+
+  // It objects to exactly those deliveries that couldn't have happened, and for a true reason.
+  claim if old @objection is none {
+    (@objection is none) == laws.could_happen(fixture, (old self).scorecard(), delivery)
+  }
+
+  claim if old @objection is none and @objection is some(objection) {
+    is_true(objection, fixture, (old self).scorecard(), delivery)
+  }
+
+  // Any other is scored in its own innings.
+  claim if @objection is none {
+    at = delivery.innings
+    laws.is_scored((old self).scorecard().innings[at], delivery.outcome, @scorecard().innings[at])
+  }
 
   // A delivery never changes the other innings.
   claim if delivery.innings == 0 { @second == old @second } else { @first == old @first }
