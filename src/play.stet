@@ -1,4 +1,6 @@
 // Scores a match from its deliveries, and stops at the first one that couldn't have happened.
+part proofs/play
+
 import ./game { Delivery, DeliveryNumber, Ending, Fixture, InningsIndex, Scorecard }
 import ./innings { Innings }
 import ./laws
@@ -114,6 +116,8 @@ pub fn Play.advance(edit self, fixture: Fixture, delivery: Delivery) {
     laws.is_scored((old self).scorecard().innings[at], delivery.outcome, @scorecard().innings[at])
   }
 
+  claim if keeps_to_limits(old self, fixture) { keeps_to_limits(self, fixture) }
+
   // A delivery never changes the other innings.
   claim if delivery.innings == 0 { @second == old @second } else { @first == old @first }
 
@@ -152,11 +156,15 @@ pub spec fn accounts_for(play: Play, fixture: Fixture, deliveries: [Delivery]) -
 pub fn replay(fixture: Fixture, deliveries: [Delivery]) -> Play {
   claim result == entered_correctly(fixture, deliveries)
   claim accounts_for(result, fixture, deliveries)
+  claim keeps_to_limits(result, fixture)
+  claim counts_each_once(result, deliveries[..result.scored])
 
   var play = Play(fixture)
   for at, delivery in deliveries {
     invariant play == entered_correctly(fixture, deliveries[..at])
     invariant accounts_for(play, fixture, deliveries[..at])
+    invariant keeps_to_limits(play, fixture)
+    invariant counts_each_once(play, deliveries[..play.scored])
 
     play.advance(fixture, delivery)
   }

@@ -1,6 +1,6 @@
 // The new scorer. It keeps every delivery, and answers an amendment by scoring them all again.
 import ./game { Amendment, Delivery, Event, Fixture }
-import ./play { Play, accounts_for, entered_correctly, replay }
+import ./play { Play, accounts_for, counts_each_once, entered_correctly, keeps_to_limits, replay }
 
 pub type Scorer {
   pub readonly fixture: Fixture,
@@ -10,6 +10,10 @@ pub type Scorer {
   // Whatever was amended, and whenever, the match is as if it had been entered correctly.
   claim @play == entered_correctly(@fixture, @deliveries)
   claim accounts_for(@play, @fixture, @deliveries)
+
+  // These don't depend on how `entered_correctly` scores it.
+  claim keeps_to_limits(@play, @fixture)
+  claim counts_each_once(@play, @deliveries[..@play.scored])
 
 pub fn Scorer.new(fixture: Fixture) -> Scorer {
   claim result.fixture == fixture and result.deliveries.is_empty()
