@@ -2,13 +2,20 @@
 import ./game { Event, Outcome }
 import ./old_scorer { Feed }
 import ./play { Impossible, Objection }
-import ./scorer { Scorer }
+import ./scorer { Scorer, as_last_amended }
 
 pub data Followed { scorer: Scorer, remarks: List<Text> }
 
 pub fn follow(feed: Feed) -> Followed {
+  // The scorer is given every event, once and in order.
+  claim result.scorer.fixture == feed.fixture
+  claim result.scorer.deliveries == as_last_amended(feed.events)
+
   var scorer = Scorer(feed.fixture), remarks = List<Text>()
-  for event in feed.events {
+  for at, event in feed.events {
+    invariant scorer.fixture == feed.fixture
+    invariant scorer.deliveries == as_last_amended(feed.events[..at])
+
     if event is :amend(amendment) {
       from = outcome_text(scorer.deliveries[amendment.number - 1].outcome)
       to = outcome_text(amendment.outcome)

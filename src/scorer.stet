@@ -21,7 +21,25 @@ pub fn Scorer.new(fixture: Fixture) -> Scorer {
   Scorer { fixture, deliveries: [], play: Play(fixture) }
 }
 
+// The deliveries that these events enter, each with the outcome that it was last given.
+pub spec fn as_last_amended(events: [Event]) -> [Delivery] {
+  last = events.last() else return []
+  after_event(as_last_amended(events[..events.size - 1]), last)
+}
+
+spec fn after_event(deliveries: [Delivery], event: Event) -> [Delivery] {
+  match event {
+    :ball(delivery) => deliveries + [delivery]
+    :amend(amendment) => {
+      was = deliveries.get(amendment.number - 1) else return deliveries
+      deliveries.with_item_at(amendment.number - 1, Delivery { ..was, outcome: amendment.outcome })
+    }
+  }
+}
+
 pub fn Scorer.apply(edit self, event: Event) {
+  claim @fixture == old @fixture and @deliveries == after_event(old @deliveries, event)
+
   match event {
     :ball(delivery) => @enter(delivery)
     :amend(amendment) => @amend(amendment)
