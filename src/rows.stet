@@ -2,6 +2,7 @@
 part proofs/rows
 
 import ./game { Batter, Fixture, InningsCard, InningsIndex, Scorecard, Team, balls_per_over }
+import ./laws
 
 // Batters, bowlers and overs are given by position.
 pub type Figure = batter(Size) | extras | total | bowler(Size) | after_over(Size) | on_field
@@ -9,25 +10,71 @@ pub type Row = figure(InningsIndex, Figure) | result
 
 // Lists the rows that either scorecard has, in the order that they're printed.
 pub fn of_either(fixture: Fixture, a: Scorecard, b: Scorecard) -> List<Row> {
-  var rows = List<Row>()
-  for innings in 0..2 {
-    // A patch can take the chase back to no runs and no balls, and leave its batters moved.
-    if innings == 1 and not has_begun(a.innings[1]) and a.innings[1] == b.innings[1] { break }
+  claim omits_no_difference(result, fixture, a, b)
 
-    var figures = List.filled_by(fixture.batting(innings).players.size, at => Figure.batter(at))
-    figures.push(:extras)
-    figures.push(:total)
-    for at in 0..fixture.bowling(innings).bowlers.size { figures.push(:bowler(at)) }
-    overs = max(a.innings[innings].after_overs.size, b.innings[innings].after_overs.size)
-    for at in 0..overs { figures.push(:after_over(at)) }
-    if not is_over(fixture, a, innings) or not is_over(fixture, b, innings) {
-      figures.push(:on_field)
-    }
+  var rows = of_innings(fixture, a, b, 0)
+  chase = of_innings(fixture, a, b, 1)
 
-    for figure in figures { rows.push(:figure(innings, figure)) }
+  // A patch can take the chase back to no runs and no balls, and leave its batters moved.
+  if has_begun(a.innings[1])
+      or has_begun(b.innings[1])
+      or chase.any(row => row.cell(fixture, a) != row.cell(fixture, b)) {
+    rows.append(chase)
   }
 
   rows + [Row.result]
+}
+
+fn of_innings(fixture: Fixture, a: Scorecard, b: Scorecard, innings: InningsIndex) -> List<Row> {
+  // All that's left out is overs that neither has finished, and who's on the field at the close.
+  claim every figure: Figure {
+    result.has(:figure(innings, figure)) == match figure {
+      :after_over(at) =>
+        at < a.innings[innings].after_overs.size or at < b.innings[innings].after_overs.size
+      :on_field => not laws.is_over(fixture, a, innings) or not laws.is_over(fixture, b, innings)
+      else => exists(:figure(innings, figure), fixture)
+    }
+  }
+
+  (batters, bowlers) =
+    (fixture.batting(innings).players.size, fixture.bowling(innings).bowlers.size)
+  overs = max(a.innings[innings].after_overs.size, b.innings[innings].after_overs.size)
+  var rows = List.filled_by(batters, at => Row.figure(innings, :batter(at)))
+  rows.push(:figure(innings, :extras))
+  rows.push(:figure(innings, :total))
+  rows.append(List.filled_by(bowlers, at => Row.figure(innings, :bowler(at))))
+  rows.append(List.filled_by(overs, at => Row.figure(innings, :after_over(at))))
+  if not is_over(fixture, a, innings) or not is_over(fixture, b, innings) {
+    rows.push(:figure(innings, :on_field))
+  }
+
+  rows
+}
+
+// Every row can be worded, unless it's about a player whom the fixture doesn't have.
+spec fn exists(row: Row, fixture: Fixture) -> Bool {
+  match row {
+    :figure(innings, :batter(at)) => at < fixture.teams[innings].players.size
+    :figure(innings, :bowler(at)) => at < fixture.teams[1 - innings].bowlers.size
+    else => true
+  }
+}
+
+spec fn reads_the_same(row: Row, fixture: Fixture, a: Scorecard, b: Scorecard) -> Bool {
+  if row.cell(fixture, a) returns theirs {
+    if row.cell(fixture, b) returns ours { theirs == ours }
+  }
+}
+
+pub spec fn omits_no_difference(
+  listed: [Row],
+  fixture: Fixture,
+  a: Scorecard,
+  b: Scorecard,
+) -> Bool {
+  every row: Row {
+    if exists(row, fixture) and not listed.has(row) { reads_the_same(row, fixture, a, b) }
+  }
 }
 
 fn has_begun(card: InningsCard) -> Bool { card.balls > 0 or card.total > 0 }
