@@ -7,7 +7,7 @@ import ./game { DeliveryNumber, Event, Fixture, Scorecard }
 import ./old_scorer { OldScorer }
 import ./play { replay }
 import ./rows { Row }
-import ./scorer { Scorer }
+import ./scorer { Scorer, as_last_amended }
 
 pub type Cause =
   | amended(DeliveryNumber)     // the old scorer mishandled an amendment to it
@@ -23,8 +23,31 @@ data Trial { cause: Cause, card: Scorecard }
 // Both scorers' answers for the same deliveries, entered correctly.
 data Snapshot { old_card: Scorecard, new_card: Scorecard }
 
-// Compares every row. The scorer has to have been given exactly these events.
+// Each cell is its own scorer's wording of that row, and no row that differs is left out.
+pub spec fn compares(
+  comparisons: [Comparison],
+  fixture: Fixture,
+  old_card: Scorecard,
+  new_card: Scorecard,
+) -> Bool {
+  rows.omits_no_difference(comparisons.map(each => each.row), fixture, old_card, new_card)
+    and every each in comparisons {
+      each.old_cell == each.row.cell(fixture, old_card)
+        and each.new_cell == each.row.cell(fixture, new_card)
+    }
+}
+
+// Compares every row.
 pub fn compare(scorer: Scorer, events: [Event]) -> List<Comparison> {
+  proved require scorer.deliveries == as_last_amended(events)
+
+  // The old card is the answer for the events as they came, and not for one of the experiments.
+  claim any OldScorer.score(asked, given) returned answer {
+    asked == scorer.fixture
+      and given == events
+      and compares(result, asked, answer, scorer.play.scorecard())
+  }
+
   // Every difference has a cause, and nothing is blamed for a row that agrees.
   claim every each in result { each.causes.is_empty() == (each.old_cell == each.new_cell) }
 
@@ -36,7 +59,10 @@ pub fn compare(scorer: Scorer, events: [Event]) -> List<Comparison> {
   snapshots = if is_explained { [] } else { ball_by_ball(scorer) }
 
   var comparisons = List<Comparison>()
-  for row in rows.of_either(fixture, old_card, new_card) {
+  listed = rows.of_either(fixture, old_card, new_card)
+  for at, row in listed {
+    invariant comparisons.map(each => each.row) == listed[..at]
+
     old_cell = row.cell(fixture, old_card)
     new_cell = row.cell(fixture, new_card)
     cells = [copy old_cell] + trials.map(trial => row.cell(fixture, trial.card)) + [copy new_cell]
