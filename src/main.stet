@@ -4,6 +4,7 @@
 import cli
 import io
 import system
+import ./commentary
 import ./old_scorer { BadFeed, OldScorer }
 import ./report
 
@@ -26,7 +27,26 @@ fn read_feed(named: cli.FileOrDash?) -> Text {
   bytes.into_text() else fail Failure { message: "the feed isn't UTF-8" }
 }
 
+// Nothing is scored but a feed that has passed validation, just as validation returned it.
+claim before report.shadow(feed) {
+  any OldScorer.validate(_) returned valid { valid == feed }
+}
+
+claim never uses OldScorer.score except [report.shadow]
+claim never uses commentary.follow except [report.shadow]
+
 fn run(options: Options) -> u8 {
+  // All that's printed is the report on the named feed, and only a clean report exits with 0.
+  claim before OldScorer.validate(text) {
+    any read_feed(named) returned read { named == options.feed and read == text }
+  }
+
+  claim if succeeds {
+    any report.shadow(_) returned findings {
+      io.printed() == findings.text.bytes and result == if findings.is_clean { 0 } else { 1 }
+    }
+  }
+
   feed = OldScorer.validate(read_feed(options.feed)) catch BadFeed(bad) {
     fail Failure { message: "line {bad.line}: {bad.reason}" }
   }

@@ -4,26 +4,48 @@ import unicode
 import ./blame { Cause, Comparison }
 import ./commentary
 import ./game { Fixture }
-import ./old_scorer { Feed }
-import ./play { Impossible }
+import ./old_scorer { Feed, OldScorer }
+import ./play { Impossible, entered_correctly }
+import ./scorer { as_last_amended }
 
 pub data Report { text: Text, is_clean: Bool }
 
 pub fn shadow(feed: Feed) -> Report {
+  spec correct = entered_correctly(feed.fixture, as_last_amended(feed.events))
+
+  // The old scorer's card for the feed is compared with the card of the feed's deliveries, each
+  // entered once as it was last amended.
+  claim blame.compare.calls.size == 1
+  claim any blame.compare(_, _) returned compared {
+    any OldScorer.score(asked, given) returned answer {
+      asked == feed.fixture
+        and given == feed.events
+        and blame.compares(compared, asked, answer, correct.scorecard())
+    }
+  }
+
+  // That's the table in the report, which is clean only if it has no difference and play wasn't
+  // held.
+  claim any blame.compare(_, _) returned compared {
+    result.text.contains(side_by_side(feed.fixture, compared))
+  }
+
+  claim any blame.compare(_, _) returned compared {
+    result.is_clean
+      == (correct.objection is none and every each in compared { each.old_cell == each.new_cell })
+  }
+
   followed = commentary.follow(feed)
   comparisons = blame.compare(followed.scorer, feed.events)
   differing = comparisons.count(each => each.old_cell != each.new_cell)
   impossible = followed.scorer.play.impossible()
 
-  sections = [
-    paragraph([title(feed.fixture)]),
-    paragraph(followed.remarks),
-    side_by_side(feed.fixture, comparisons),
-    paragraph(verdict(differing, impossible)),
-  ]
+  var opening = paragraph([title(feed.fixture)]) + "\n"
+  if not followed.remarks.is_empty() { opening += paragraph(followed.remarks) + "\n" }
+  closing = "\n" + paragraph(verdict(differing, impossible))
 
   Report {
-    text: sections.filter(section => not section.is_empty()).join("\n"),
+    text: opening + side_by_side(feed.fixture, comparisons) + closing,
     is_clean: differing == 0 and impossible is none,
   }
 }
@@ -39,6 +61,23 @@ fn title(fixture: Fixture) -> Text {
 }
 
 fn side_by_side(fixture: Fixture, comparisons: [Comparison]) -> Text {
+  unicode.format_table(table_lines(fixture, comparisons), [])
+}
+
+// The line has the row's name, the old scorer's cell, the new one's, and then any causes.
+spec fn shows(line: [Text], fixture: Fixture, each: Comparison) -> Bool {
+  line.size == (if each.causes.is_empty() { 3 } else { 4 })
+    and line[0] == each.row.label(fixture)
+    and line[1] == each.old_cell
+    and line[2] == each.new_cell
+    and (each.causes.is_empty() or line[3] == causes_text(each.causes))
+}
+
+fn table_lines(fixture: Fixture, comparisons: [Comparison]) -> List<List<Text>> {
+  claim every each in comparisons {
+    any line in result { shows(line, fixture, each) }
+  }
+
   var lines = List<List<Text>>()
   for each in comparisons {
     // An innings begins with its first batter.
@@ -50,12 +89,14 @@ fn side_by_side(fixture: Fixture, comparisons: [Comparison]) -> Text {
     if each.row is :result { lines.push([]) }
 
     var line: List<Text> = [each.row.label(fixture), each.old_cell, each.new_cell]
-    if not each.causes.is_empty() { line.push(each.causes.map(cause_text).join(", ")) }
+    if not each.causes.is_empty() { line.push(causes_text(each.causes)) }
     lines.push(line)
   }
 
-  unicode.format_table(lines, [])
+  lines
 }
+
+fn causes_text(causes: [Cause]) -> Text { causes.map(cause_text).join(", ") }
 
 fn cause_text(cause: Cause) -> Text {
   match cause {
