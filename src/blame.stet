@@ -37,6 +37,20 @@ pub spec fn compares(
     }
 }
 
+// A delivery is blamed for an amendment only if it was amended and scored, and for being impossible
+// only if the new scorer stopped there.
+spec fn is_fair(cause: Cause, scorer: Scorer, events: [Event]) -> Bool {
+  match cause {
+    :amended(number) => number <= scorer.play.scored and is_amended(number, events)
+    :impossible(number) => scorer.play.objection is not none and number == scorer.play.scored + 1
+    :scored(_) | :before_play => true
+  }
+}
+
+spec fn is_amended(number: Int, events: [Event]) -> Bool {
+  any event in events { event is :amend(amendment) and amendment.number == number }
+}
+
 // Compares every row.
 pub fn compare(scorer: Scorer, events: [Event]) -> List<Comparison> {
   proved require scorer.deliveries == as_last_amended(events)
@@ -50,6 +64,9 @@ pub fn compare(scorer: Scorer, events: [Event]) -> List<Comparison> {
 
   // Every difference has a cause, and nothing is blamed for a row that agrees.
   claim every each in result { each.causes.is_empty() == (each.old_cell == each.new_cell) }
+  claim every each in result {
+    every cause in each.causes { is_fair(cause, scorer, events) }
+  }
 
   fixture = scorer.fixture
   old_card = OldScorer.score(fixture, events)
@@ -79,6 +96,8 @@ pub fn compare(scorer: Scorer, events: [Event]) -> List<Comparison> {
 // First cuts the match off where the new scorer stopped, if it did. Then enters each amended
 // delivery correctly in place of its amendments, earliest first.
 fn run_trials(scorer: Scorer, events: [Event]) -> List<Trial> {
+  claim every trial in result { is_fair(trial.cause, scorer, events) }
+
   var trials = List<Trial>()
   if scorer.play.impossible() is some(impossible) {
     card = OldScorer.score(scorer.fixture, put_right(scorer, events, 0))
@@ -87,12 +106,18 @@ fn run_trials(scorer: Scorer, events: [Event]) -> List<Trial> {
 
   var amended = Set<DeliveryNumber>()
   for event in events {
+    invariant every number in amended { is_fair(:amended(number), scorer, events) }
+
     if event is :amend(amendment) and amendment.number <= scorer.play.scored {
       amended.add(amendment.number)
     }
   }
 
   for number in amended.keys().sorted() {
+    invariant every trial in trials { is_fair(trial.cause, scorer, events) }
+
+    prove amended.has(number)
+
     card = OldScorer.score(scorer.fixture, put_right(scorer, events, number))
     trials.push(Trial { cause: :amended(number), card })
   }

@@ -130,6 +130,59 @@ test "a chase whose only delivery was made void still shows what the old scorer 
   expect single.keys() == ["On the field"]
 }
 
+fn feed_text(fixture: Fixture, events: [Event]) -> Text {
+  var text = "overs {fixture.overs}\n", entered = 0, innings = 0
+  for team in fixture.teams {
+    text += "team {team.name}\nplayers {team.players.join(", ")}\n"
+    text += "bowlers {team.bowlers.join(", ")}\n"
+  }
+
+  for event in events {
+    match event {
+      :ball(delivery) => {
+        if delivery.innings > innings { text += "innings 2\n" }
+        innings = delivery.innings
+        entered += 1
+        text += "ball {entered} {feed_words(delivery.outcome)}\n"
+      }
+      :amend(amendment) => text += "amend {amendment.number} {feed_words(amendment.outcome)}\n"
+    }
+  }
+
+  text
+}
+
+fn feed_words(outcome: Outcome) -> Text {
+  match outcome {
+    :runs(runs) => "runs {runs}"
+    :wide(runs) => "wide {runs}"
+    :no_ball(runs) => "noball {runs}"
+    :out(batter) => "out {batter}"
+    :void => "void"
+  }
+}
+
+// The experiments' events are made here, so they don't come straight from validation.
+test "every match that the old scorer is given would pass its validation" {
+  feed = muddle(each(0..200))
+  _ = differences(feed.fixture, feed.events)
+
+  calls = OldScorer.score.calls
+  expect not calls.is_empty()
+  for call in calls {
+    (fixture, events) = (call.args.fixture, call.args.events)
+    expect OldScorer.validate(feed_text(fixture, events)) == Feed { fixture, events }
+  }
+}
+
+// The old scorer shares no code with the new one, and only its patches are at fault.
+test "a muddled feed's differences all come from amendments or its impossible delivery" {
+  feed = muddle(each(0..200))
+  for difference in differences(feed.fixture, feed.events) {
+    expect difference.causes.all(cause => cause is :amended(_) | :impossible(_))
+  }
+}
+
 // An old scorer that gives two extras for a wide, and may start with some.
 type GenerousScorer { head_start: Int = 0 }
 
