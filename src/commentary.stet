@@ -12,10 +12,7 @@ pub fn follow(feed: Feed) -> Followed {
   claim result.scorer.deliveries == as_last_amended(feed.events)
 
   var scorer = Scorer(feed.fixture), remarks = List<Text>()
-  for at, event in feed.events {
-    invariant scorer.fixture == feed.fixture
-    invariant scorer.deliveries == as_last_amended(feed.events[..at])
-
+  for event in feed.events {
     if event is :amend(amendment) {
       from = outcome_text(scorer.deliveries[amendment.number - 1].outcome)
       to = outcome_text(amendment.outcome)

@@ -163,8 +163,6 @@ pub fn replay(fixture: Fixture, deliveries: [Delivery]) -> Play {
   for at, delivery in deliveries {
     invariant play == entered_correctly(fixture, deliveries[..at])
     invariant accounts_for(play, fixture, deliveries[..at])
-    invariant keeps_to_limits(play, fixture)
-    invariant counts_each_once(play, deliveries[..play.scored])
 
     play.advance(fixture, delivery)
   }

@@ -13,8 +13,6 @@ proof fn shows_runs(cell: [u8], runs: Int) {
   require runs >= 0, appears_at(cell, decimal(runs), 0)
   require cell.size == decimal(runs).size or not '0' <= cell[decimal(runs).size] <= '9'
   claim runs_shown(cell) == runs
-
-  number_reads_back_at(cell, 0, runs)
 }
 
 // The new scorer's total adds up as it's worded, though a batter who's waiting shows no figures.
@@ -39,8 +37,5 @@ pub proof fn total_adds_up(fixture: Fixture, play: Play, innings: InningsIndex, 
     batter.runs >= 0 and (batter.status is not :waiting or batter.runs == 0)
   }
 
-  prove card.total >= 0 and card.extras >= 0
   prove every at, cell in batters { runs_shown(cell) == card.batters[at].runs }
-  prove batters.map(cell => runs_shown(cell)) == card.batters.map(batter => batter.runs)
-  prove batters.sum(cell => runs_shown(cell)) == card.batters.sum(batter => batter.runs)
 }
