@@ -20,5 +20,6 @@
 - A new batter takes the dismissed striker's end.
 - A void entry is never impossible, and keeps its number and its innings, so it can be amended back.
 - A feed may stop at any point in the match. The chase isn't printed until either scorer has a run or a legal ball in it, or the two differ about it.
+- The scorecards are compared as they're worded. So who was on strike when an innings ended isn't a difference.
 - Names are matched exactly, except that a run of spaces counts as one. A player's name can't have a comma.
 - The old scorer's faults are kept on purpose: it only patches amendments, silently drops a delivery after its innings is over, and never finds one impossible.

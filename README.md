@@ -61,16 +61,33 @@ The time grows with the deliveries times the amended deliveries. A 50-over match
 
 ## What's proved
 
-These are about the new scorer in src/, for calls that return.
+These are about the Stet code in src/, for calls that return. src/laws.stet has the rules of the game that the scorer is proved to follow.
 
-- The team total always equals the batters' runs plus extras. The bowlers' runs, balls and wickets add up to the innings' too.
+**The new scorer**
+
+- Each delivery changes the figures as described above. Its runs go to the striker or to extras, and are charged to the bowler. The strike changes on odd runs and after an over, a wicket brings in the next batter, the bowlers take turns, and each over's total is the score as it ended.
+- The team total always equals the batters' runs plus extras, and so do the numbers as they're worded, where a batter who's shown as `-` has no runs. The bowlers' runs, balls and wickets add up to the innings' too.
 - An illegal delivery never advances the over or changes the bowler, and a legal one always counts as one ball.
-- An amendment changes only the outcome of the delivery that it names. After any amendments, the scorecard is exactly the one that the new scorer gives those deliveries entered correctly.
-- Either every delivery is scored, or the first impossible one is named. An amendment never makes an earlier delivery impossible. Which deliveries are impossible is only tested.
-- Each compared row that differs is given at least one cause, and a row that agrees is given none. That the causes are the right ones is only tested.
+- A delivery is called impossible exactly when it's one of those described above, and the objection to it is true. Either every delivery is scored, or the first impossible one is named. An amendment never makes an earlier delivery impossible.
+- No run of a scored delivery is lost, made up or given to the other side. A batter who's out never bats again, no side gets more than its overs, and the chase has no runs or balls until the first innings is over.
+- An amendment changes only the outcome of the delivery that it names.
+
+**The command**
+
+- Nothing is scored unless the old scorer's validation has accepted the feed.
+- The new scorer's column is the card of the feed's deliveries, each entered once as it was last amended. The old scorer's column is its answer for the feed as it came.
+- Every row that reads differently on the two cards has a line for the table, with both cells and at least one cause. A row that agrees has no cause.
+- A cause of `delivery 9` is a delivery that was amended, and `delivery 9 (impossible)` is where the new scorer stopped. That it's the amendment which made that row differ is only tested.
+- The report has that table in it, and is printed whole. It's clean, which means exit code 0, exactly when no row differs and no delivery is impossible.
 
 ## What's only tested
 
-Who is on strike, which batter and bowler get each ball, the totals after each over, the result, and the choice, wording and printing of the rows. Invented matches with late amendments are checked against what the old scorer gives when they're entered correctly.
+- The wording of the rows, apart from the runs that add up to the total. That includes the result, and that different figures read differently.
+- Which of the rows that agree are printed, the order of the rows, and laying their lines out as a table.
+- The wording of the causes, the remarks on each amendment, and the verdict, which is where an impossible delivery's number and reason are put in words.
+- Reading the feed, the error messages, and that `main` exits with the code that it's given.
+- That the old scorer's printed total adds up, and that the matches it's given to find the causes would pass its validation.
 
-Nothing is proved about the Python in legacy/, including its validation. It runs in a sandbox with no access to your files or the network, and its answers are checked against their types at run time.
+Invented matches with late amendments are checked against what the old scorer gives when they're entered correctly. Feeds that are valid but make no sense are checked for a missed difference after every event.
+
+Nothing is proved about the Python in legacy/, including its validation. It runs in a sandbox with no access to your files or the network, and its answers are checked against their types at run time. So is each amendment's number, against the deliveries that have been entered.
