@@ -130,6 +130,19 @@ test "a chase whose only delivery was made void still shows what the old scorer 
   expect single.keys() == ["On the field"]
 }
 
+test "a different bowler and striker are listed, even if their names have 'to' in them" {
+  var fixture = small_fixture(2)
+  fixture.teams[0].players = ["Minh to Lan", "Bela", "Lan", "Charu"]
+  fixture.teams[1].players = ["Anh", "Anh to Minh"]
+  fixture.teams[1].bowlers = ["Anh", "Anh to Minh"]
+
+  // Only the old scorer still has the next bowler on, and the next batter on strike.
+  entered = balls(dots(5) + [Outcome.out("Minh to Lan"), Outcome.runs(1)])
+  events = entered + amend(6, :void) + amend(7, :void)
+  listed = differences(fixture, events).map(each => each.row)
+  expect listed.has(:figure(0, :on_field))
+}
+
 fn feed_text(fixture: Fixture, events: [Event]) -> Text {
   var text = "overs {fixture.overs}\n", entered = 0, innings = 0
   for team in fixture.teams {
