@@ -1,4 +1,4 @@
-import ./game { Outcome }
+import ./game { Bowler, Outcome, Score, Status }
 import ./helpers { deliveries, dots, small_fixture }
 import ./play { replay }
 
@@ -49,4 +49,71 @@ test "the result follows the chase" {
   expect result.cell(fixture, scorecard(first, first)) == "Match tied"
   expect result.cell(fixture, scorecard(first, [:out("Pia"), :out("Sana")]))
     == "Kites won by 2 runs"
+}
+
+// Scorecards are compared as they're worded, so two that differ in a figure mustn't read the same.
+fn expect_distinct(teams: Fixture, figure: Figure, cards: [InningsCard]) {
+  var seen = Set<Text>()
+  for card in cards {
+    cell = Row.figure(0, figure).cell(teams, Scorecard { innings: [card, card] })
+    expect not seen.has(cell)
+    seen.add(cell)
+  }
+}
+
+// The words that a scorecard puts around the names in its cells.
+fn joining_words() -> List<Text> {
+  card = scorecard([:out("Asha")])
+  cells = [Figure.batter(0), Figure.batter(1), Figure.on_field].map(figure => {
+    Row.figure(0, figure).cell(fixture, card)
+  })
+
+  names = fixture.teams[0].players + fixture.teams[1].players
+  wording = cells.join(" ").replace(",", "")  // A name can't have a comma.
+  wording.words().map(word => "{word}").filter(word => not names.has(word))
+}
+
+test "different players read differently, even if their names use the scorecard's own words" {
+  words: List<Text> = ["X", each(joining_words())]
+  pairs = words.flat_map(first => words.map(second => "{first} {second}"))
+  names = words + pairs + pairs.flat_map(pair => words.map(third => "{pair} {third}"))
+  team = Team { name: "Echoes", players: names, bowlers: names }
+
+  var dismissals = List<InningsCard>(), fields = List<InningsCard>()
+  blank = InningsCard { batters: List.filled(names.size, Batter {}), bowlers: [] }
+  for bowler in 0..names.size {
+    dismissals.push(InningsCard { ..blank, batters: [Batter { status: :out(bowler) }] })
+    for striker in 0..names.size {
+      for non_striker in 0..names.size {
+        fields.push(InningsCard { ..blank, bowler, striker, non_striker })
+      }
+    }
+  }
+
+  not_out = InningsCard { ..blank, batters: [Batter { status: :not_out }] }
+  echoes = Fixture { overs: 1, teams: [team, team] }
+  expect_distinct(echoes, :batter(0), dismissals + [blank, not_out])
+  expect_distinct(echoes, :on_field, fields)
+}
+
+test "different numbers read differently" {
+  numbers = [0, 1, 2, 6, 7, 10, 11, 12, 61, 101, 111]
+  blank = InningsCard { batters: [], bowlers: [] }
+  var pairs = List<InningsCard>(), triples = List<InningsCard>()
+  status = each(Status.not_out, Status.out(0))
+  for runs in numbers {
+    for count in numbers {
+      batters: List<Batter> = [Batter { runs, balls: count, status }]
+      pairs.push(InningsCard { ..blank, batters, after_overs: [Score { runs, wickets: count }] })
+      for wickets in numbers {
+        bowlers: List<Bowler> = [Bowler { balls: count, runs, wickets }]
+        triples.push(InningsCard { ..blank, total: runs, balls: count, wickets, bowlers })
+      }
+    }
+  }
+
+  expect_distinct(fixture, :batter(0), pairs)
+  expect_distinct(fixture, :after_over(0), pairs)
+  expect_distinct(fixture, :total, triples)
+  expect_distinct(fixture, :bowler(0), triples)
 }
