@@ -21,5 +21,6 @@
 - A void entry is never impossible, and keeps its number and its innings, so it can be amended back.
 - A feed may stop at any point in the match. The chase isn't printed until either scorer has a run or a legal ball in it, or the two differ about it.
 - The scorecards are compared as they're worded. So who was on strike when an innings ended isn't a difference.
+- If a bowler's name has the word "to" in it, a comma follows it in "On the field", so that different players never read the same.
 - Names are matched exactly, except that a run of spaces counts as one. A player's name can't have a comma.
 - The old scorer's faults are kept on purpose: it only patches amendments, silently drops a delivery after its innings is over, and never finds one impossible.

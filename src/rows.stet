@@ -114,7 +114,7 @@ pub fn Row.cell(self, fixture: Fixture, scorecard: Scorecard) -> Text {
       if is_over(fixture, scorecard, innings) { return "-" }
       players = fixture.batting(innings).players
       bowler = fixture.bowling(innings).bowlers[card.bowler]
-      "{bowler} to {players[card.striker]}, with {players[card.non_striker]}"
+      on_field_text(bowler, players[card.striker], players[card.non_striker])
     }
   }
 }
@@ -150,6 +150,12 @@ fn total_text(card: InningsCard) -> Text {
 }
 
 fn overs_text(balls: Int) -> Text { "{balls / balls_per_over}.{balls % balls_per_over}" }
+
+// A name can't have a comma, so one shows where the bowler's ends if "to" alone wouldn't.
+fn on_field_text(bowler: Str, striker: Str, non_striker: Str) -> Text {
+  comma = if bowler.words().has("to") { "," } else { "" }
+  "{bowler}{comma} to {striker}, with {non_striker}"
+}
 
 fn result_text(fixture: Fixture, scorecard: Scorecard) -> Text {
   [first, second] = scorecard.innings
