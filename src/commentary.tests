@@ -43,3 +43,11 @@ test "a ball taken out of the first innings makes the chase impossible" {
     "  Delivery 7 has become impossible: the first innings hadn't ended.",
   ]
 }
+
+test objection_text {
+  :innings_over(:all_out)        => "the side was already all out"
+  :innings_over(:overs_bowled)   => "the last over had already ended"
+  :innings_over(:target_reached) => "the match had already been won"
+  :first_innings_unfinished      => "the first innings hadn't ended"
+  :not_on_strike("Bela", "Asha") => "Bela is given out, but Asha was on strike"
+}

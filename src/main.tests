@@ -72,6 +72,9 @@ test "a name can't send control characters to the terminal" with scenarios {
     printed = run_command("-", input: feed).stdout
     expect printed.contains("[2J") and not printed.contains("\u{1b}")
 
+    held = run_command("-", input: feed + "amend 1 out Bela\n").stdout
+    expect held.contains("stops before delivery 1") and not held.contains("\u{1b}")
+
     refusal = run_events("ball 1 out \u{1b}[2J\n").stderr
     expect refusal.contains("[2J") and not refusal.contains("\u{1b}")
   })

@@ -35,6 +35,9 @@ pub fn shadow(feed: Feed) -> Report {
       == (correct.objection is none and every each in compared { each.old_cell == each.new_cell })
   }
 
+  // A scorecard that stops short is never printed without the delivery that stopped it.
+  claim if correct.objection is not none { result.text.contains(stops_before(correct.scored + 1)) }
+
   followed = commentary.follow(feed)
   comparisons = blame.compare(followed.scorer, feed.events)
   differing = comparisons.count(each => each.old_cell != each.new_cell)
@@ -42,12 +45,16 @@ pub fn shadow(feed: Feed) -> Report {
 
   var opening = paragraph([title(feed.fixture)]) + "\n"
   if not followed.remarks.is_empty() { opening += paragraph(followed.remarks) + "\n" }
-  closing = "\n" + paragraph(verdict(differing, impossible))
+  closing = "\n" + verdict(differing, impossible)
 
   Report {
     text: opening + side_by_side(feed.fixture, comparisons) + closing,
     is_clean: differing == 0 and impossible is none,
   }
+}
+
+spec fn stops_before(number: Int) -> [u8] {
+  "The new scorecard stops before delivery ".bytes + decimal(number) + ",".bytes
 }
 
 // Names come from the feed, so they mustn't reach the terminal as they are.
@@ -107,22 +114,16 @@ fn cause_text(cause: Cause) -> Text {
   }
 }
 
-fn verdict(differing: Int, impossible: Impossible?) -> List<Text> {
-  var lines = List<Text>()
-  if impossible is some(held) {
-    reason = commentary.objection_text(held.objection)
-    lines.push(
-      "The new scorecard stops before delivery {held.number}, which is impossible: {reason}."
-    )
+fn verdict(differing: Int, impossible: Impossible?) -> Text {
+  claim if impossible is some(held) { result.starts_with(stops_before(held.number)) }
+
+  count = if differing == 0 {
+    "The scorecards agree.\n"
+  } else {
+    "The scorecards differ in {differing.with_noun("row", "rows")}.\n"
   }
 
-  lines.push(
-    if differing == 0 {
-      "The scorecards agree."
-    } else {
-      "The scorecards differ in {differing.with_noun("row", "rows")}."
-    }
-  )
-
-  lines
+  held = impossible else return count
+  reason = printf.replace_control_chars(commentary.objection_text(held.objection))
+  "The new scorecard stops before delivery {held.number}, which is impossible: {reason}.\n" + count
 }
