@@ -78,12 +78,13 @@ These are about the Stet code in src/, for calls that return. src/laws.stet has 
 - The new scorer's column is the card of the feed's deliveries, each entered once as it was last amended. The old scorer's column is its answer for the feed as it came.
 - Every row that reads differently on the two cards has a line for the table, with both cells and at least one cause. A row that agrees has no cause.
 - A cause of `delivery 9` is a delivery that was amended, and `delivery 9 (impossible)` is where the new scorer stopped. That it's the amendment which made that row differ is only tested.
+- Once both innings are over on a card, its result says that the side with more runs won, or that it's a tie.
 - If the new scorer stopped at an impossible delivery, the report says so, with that delivery's number.
 - The report has the table in it, and is printed whole. It's clean, which means exit code 0, exactly when no row differs and no delivery is impossible.
 
 ## What's only tested
 
-- The wording of the rows, apart from the runs that add up to the total. That includes the result, and that different figures read differently.
+- The wording of the rows, apart from the winner and the runs that add up to the total. That includes the margin of a win, the result of an unfinished match, and that different figures read differently.
 - Which of the rows that agree are printed, the order of the rows, and laying their lines out as a table.
 - The wording of the causes, the remarks on each amendment, why a delivery is impossible, and the last line, which counts the rows that differ.
 - Reading the feed, the error messages, and that `main` exits with the code that it's given.

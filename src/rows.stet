@@ -98,6 +98,13 @@ pub fn Row.label(self, fixture: Fixture) -> Text {
 
 // What this row says on one scorecard.
 pub fn Row.cell(self, fixture: Fixture, scorecard: Scorecard) -> Text {
+  // When both innings are over, the side with more runs has won.
+  claim if self is :result
+      and laws.is_over(fixture, scorecard, 0)
+      and laws.is_over(fixture, scorecard, 1) {
+    names_winner(result, fixture, scorecard)
+  }
+
   :figure(innings, figure) = self else return result_text(fixture, scorecard)
   card = scorecard.innings[innings]
   match figure {

@@ -39,3 +39,10 @@ pub proof fn total_adds_up(fixture: Fixture, play: Play, innings: InningsIndex, 
 
   prove every at, cell in batters { runs_shown(cell) == card.batters[at].runs }
 }
+
+spec fn names_winner(cell: [u8], fixture: Fixture, scorecard: Scorecard) -> Bool {
+  [first, second] = scorecard.innings
+  if first.total == second.total { return cell == "Match tied".bytes }
+  winner = if first.total > second.total { fixture.teams[0] } else { fixture.teams[1] }
+  cell.starts_with(winner.name.bytes + " won by ".bytes)
+}
