@@ -1,5 +1,6 @@
+import ./game { InningsIndex, Scorecard }
 import ./helpers { amend, balls, small_fixture }
-import ./invented { muddle }
+import ./invented { invent, muddle }
 
 // Cuts a printed line at the gaps between its columns.
 fn columns(line: Str) -> List<Text> {
@@ -63,6 +64,113 @@ test "a delivery that an amendment made impossible is named in the table and bel
     "The new scorecard stops before delivery 2, which is impossible: "
       + "Bela is given out, but Asha was on strike."
   )
+}
+
+// The rows of one scorer's column, by their heading and label. One that shows "-" is left out.
+type Column = Map<(Text, Text), Text>
+
+fn printed_column(text: Str, position: Size) -> Column {
+  var column = Column(), heading = ""
+  for line in text.lines() {
+    cells = columns(line)
+    if cells.size <= position { continue }
+    if cells[1] == "Old scorer" {
+      heading = cells[0]
+    } else if cells[0] == "Result" {
+      column[("", "Result")] = cells[position]
+    } else if cells[position] != "-" {
+      column[(heading, cells[0])] = cells[position]
+    }
+  }
+
+  column
+}
+
+// What a card's column should say. This shares nothing with rows.stet, on purpose.
+fn expected_column(fixture: Fixture, scorecard: Scorecard) -> Column {
+  var column = Column()
+  for innings in 0..2 {
+    (card, team) = (scorecard.innings[innings], fixture.teams[innings])
+    bowlers = fixture.teams[1 - innings].bowlers
+    for at, batter in card.batters {
+      if batter.status is :waiting { continue }
+      status = if batter.status is :out(bowler) { "b {bowlers[bowler]}" } else { "not out" }
+      column[(team.name, team.players[at])] = "{batter.runs} ({batter.balls}) {status}"
+    }
+
+    column[(team.name, "Extras")] = "{card.extras}"
+    column[(team.name, "Total")] = "{card.total}/{card.wickets} {in_overs(card.balls)}"
+    for at, bowler in card.bowlers {
+      figures = "{bowler.wickets} for {bowler.runs} {in_overs(bowler.balls)}"
+      column[(team.name, "{bowlers[at]} bowling")] = figures
+    }
+
+    for at, score in card.after_overs {
+      column[(team.name, "After over {at + 1}")] = "{score.runs}/{score.wickets}"
+    }
+
+    if can_bat_on(fixture, scorecard, innings) {
+      pair = "{team.players[card.striker]}, with {team.players[card.non_striker]}"
+      column[(team.name, "On the field")] = "{bowlers[card.bowler]} to {pair}"
+    }
+  }
+
+  column[("", "Result")] = expected_result(fixture, scorecard)
+  column
+}
+
+fn in_overs(count: Int) -> Text { "({count / 6}.{count % 6})" }
+
+fn can_bat_on(fixture: Fixture, scorecard: Scorecard, innings: InningsIndex) -> Bool {
+  card = scorecard.innings[innings]
+  card.balls < 6 * fixture.overs
+    and card.batters.size - card.wickets >= 2
+    and (innings == 0 or card.total <= scorecard.innings[0].total)
+}
+
+fn expected_result(fixture: Fixture, scorecard: Scorecard) -> Text {
+  [first, second] = scorecard.innings
+  (setters, chasers) = (fixture.teams[0].name, fixture.teams[1].name)
+  needed = first.total + 1 - second.total
+  if can_bat_on(fixture, scorecard, 0) and second.balls == 0 and second.total == 0 {
+    "{setters} batting"
+  } else if can_bat_on(fixture, scorecard, 1) {
+    "{chasers} need {needed.with_noun("run")}"
+  } else if needed <= 0 {
+    "{chasers} won by {(second.batters.size - 1 - second.wickets).with_noun("wicket")}"
+  } else if needed == 1 {
+    "Match tied"
+  } else {
+    "{setters} won by {(needed - 1).with_noun("run")}"
+  }
+}
+
+test "each figure is printed in its own scorer's column, under its own team and label" {
+  seed = each(0..150)
+  game = invent(seed)
+  cut_short = game.events[..game.events.size * 2 / 3]
+  feed = each(
+    Feed { fixture: game.fixture, events: game.events },
+    Feed { fixture: game.fixture, events: cut_short },
+    muddle(seed),
+  )
+
+  old_card = OldScorer.score(feed.fixture, feed.events)
+  new_card = commentary.follow(feed).scorer.play.scorecard()
+  var theirs = expected_column(feed.fixture, old_card)
+  var ours = expected_column(feed.fixture, new_card)
+
+  // The chase isn't printed until it has begun, or the scorers differ about it.
+  chase = new_card.innings[1]
+  if chase == old_card.innings[1] and chase.balls == 0 and chase.total == 0 {
+    chasers = feed.fixture.teams[1].name
+    theirs.retain((key, _) => key.0 != chasers)
+    ours.retain((key, _) => key.0 != chasers)
+  }
+
+  text = shadow(feed).text
+  expect printed_column(text, 1) == theirs
+  expect printed_column(text, 2) == ours
 }
 
 test cause_text {
