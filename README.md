@@ -90,6 +90,6 @@ These are about the Stet code in src/, for calls that return. src/laws.stet has 
 - Reading the feed, the error messages, and that `main` exits with the code that it's given.
 - That the old scorer's printed total adds up, and that the matches it's given to find the causes would pass its validation.
 
-Invented matches with late amendments are checked against what the old scorer gives when they're entered correctly. Feeds that are valid but make no sense are checked for a missed difference after every event.
+Invented matches with late amendments are checked against what the old scorer gives when they're entered correctly. Feeds that are valid but make no sense are checked for a missed difference after every event. Each printed cell is checked against its scorer's figures, and each delivery that's blamed against what happens when it's put right.
 
 Nothing is proved about the Python in legacy/, including its validation. It runs in a sandbox with no access to your files or the network, and its answers are checked against their types at run time. So is each amendment's number, against the deliveries that have been entered.

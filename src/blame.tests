@@ -1,4 +1,4 @@
-import ./game { InningsCard, Outcome }
+import ./game { Delivery, InningsCard, Outcome }
 import ./helpers { amend, balls, dots, small_fixture }
 import ./invented { invent, muddle }
 import ./old_scorer { BadFeed, Feed }
@@ -44,6 +44,20 @@ test "amendments that cancel out aren't blamed" {
   expect found.get("After over 1") == [Cause.amended(3)]
 }
 
+test "amendments that cancel out are blamed if one between them changes the row too" {
+  entered = balls([Outcome.runs(4), Outcome.runs(0), Outcome.runs(6)] + dots(3))
+  found = blamed(entered + amend(1, :runs(6)) + amend(3, :runs(4)) + amend(2, :runs(4)))
+  expect found.get("After over 1") == [Cause.amended(1), Cause.amended(2), Cause.amended(3)]
+}
+
+test "an amendment isn't blamed for a row in which a later one hides its effect" {
+  entered = balls([Outcome.runs(4)] + dots(4) + [Outcome.wide(0)])
+  found = blamed(entered + amend(6, :runs(0)) + amend(1, :runs(6)))
+
+  // The old scorer never ended the over, so it has no total that the first delivery could spoil.
+  expect found.get("After over 1") == [Cause.amended(6)]
+}
+
 test "what the old scorer counts from an impossible delivery on is blamed on that delivery" {
   entered = balls([:runs(1), :out("Bela"), :runs(4)])
   found = blamed(entered + amend(1, :runs(2)) + amend(3, :runs(6)))
@@ -58,6 +72,43 @@ test "only deliveries that were amended are blamed" {
       expect cause is :amended(number)
         and game.events.any(event => event is :amend(amendment) and amendment.number == number)
     }
+  }
+}
+
+// The feed as it would have been if this one delivery had needed no amendment.
+fn with_one_corrected(events: [Event], number: Int, correct: Delivery) -> List<Event> {
+  var kept = events.filter(event => not (event is :amend(amendment) and amendment.number == number))
+  var entered = 0
+  for edit event in kept {
+    if event is :amend(_) { continue }
+    entered += 1
+    if entered == number { event = :ball(correct) }
+  }
+
+  kept
+}
+
+test "a row changes when a delivery that it names is put right, and agrees after the last of them" {
+  game = invent(each(0..100))
+
+  // cards[n] is the old scorer's answer once the first n deliveries are entered correctly.
+  var events = game.events
+  var cards: List<Scorecard> = [OldScorer.score(game.fixture, events)]
+  for at, delivery in game.truth {
+    events = with_one_corrected(events, at + 1, delivery)
+    cards.push(OldScorer.score(game.fixture, events))
+  }
+
+  for difference in differences(game.fixture, game.events) {
+    cells = cards.map(card => difference.row.cell(game.fixture, card))
+    var shown = difference.old_cell
+    for cause in difference.causes {
+      :amended(number) = cause else panic("the match's only mistakes were amended")
+      expect cells[number - 1] == shown and cells[number] != shown
+      shown = cells[number]
+    }
+
+    expect shown == difference.new_cell
   }
 }
 

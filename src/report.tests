@@ -1,5 +1,6 @@
+import random
 import ./game { InningsIndex, Scorecard }
-import ./helpers { amend, balls, small_fixture }
+import ./helpers { amend, balls, dots, small_fixture }
 import ./invented { invent, muddle }
 
 // Cuts a printed line at the gaps between its columns.
@@ -171,6 +172,18 @@ test "each figure is printed in its own scorer's column, under its own team and 
   text = shadow(feed).text
   expect printed_column(text, 1) == theirs
   expect printed_column(text, 2) == ours
+}
+
+test "an over's total names exactly those deliveries whose runs it missed" {
+  var rng = random.new(each(0..20))
+  missed = List.filled_by(60, at => at + 1).filter(_ => rng.chance(0.3))
+  events = balls(dots(60)) + missed.reversed().flat_map(number => amend(number, :runs(2)))
+  named = printed_column(shadow(Feed { fixture: small_fixture(10), events }).text, 3)
+
+  for over in 1..=10 {
+    expected = missed.filter(number => number <= 6 * over).map(number => "delivery {number}")
+    expect (named.get(("Kites", "After over {over}")) else "") == expected.join(", ")
+  }
 }
 
 test cause_text {
