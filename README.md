@@ -55,7 +55,7 @@ A delivery is impossible if its innings is over, if it's in the chase and the fi
 
 ## Who is responsible
 
-The old scorer is run again with one more amended delivery entered correctly each time, and a row is blamed on those that change it. So a row names the amended delivery, and not the later ones that went to the wrong batter. `delivery 9 (impossible)` means that the old scorer went on where the new one stopped. `delivery 9 (scored differently)` would mean that they disagree even with nothing amended.
+The old scorer is run again with one more amended delivery entered correctly each time, earliest first, and a row is blamed on those that change it. So a row names the amended delivery, and not the later ones that went to the wrong batter. Where amendments interact, which of them are named depends on that order. `delivery 9 (impossible)` means that the old scorer went on where the new one stopped. `delivery 9 (scored differently)` would mean that they disagree even with nothing amended.
 
 The time grows with the deliveries times the amended deliveries. A 50-over match with all 600 amended takes about two seconds.
 
