@@ -19,7 +19,7 @@ Here are a few of the lines that it prints:
     Pranav bowling   0 for 13 (0.5)                   0 for 15 (1.0)                   delivery 8
     After over 2     25/0                             28/0                             delivery 8
 
-It exits with 0 if the scorecards agree, 1 if they differ or a delivery is still impossible, and 2 if the feed is refused or can't be read, or the output can't be written.
+It exits with 0 if the scorecards agree, 1 if they differ or a delivery is still impossible, and 2 if the feed is refused or can't be read, or the output can't be written. If the Python crashes, it exits with 101.
 
 ## The feed
 
