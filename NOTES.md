@@ -1,10 +1,7 @@
 # Notes
 
 ## Open questions about the spec
-- **Does an amendment stand when it makes a later delivery impossible?** Here it does. The later delivery is named, and the score is held just before it until another amendment mends it. Refusing the amendment would leave no way to correct two deliveries that depend on each other.
-- **Who bowled a delivery that an amendment moves into another over?** Here, that over's bowler. The feed says only what happened to each ball, and the scorer works out who faced it and who bowled it. So a bowler is repaired, and never makes a delivery impossible.
-- **Which delivery is responsible when several amendments touch one row?** Here, each one that makes a lasting change to the row when the amended deliveries are put right one at a time, earliest first. Amendments that cancel out aren't named, unless one to a delivery between them changes the row too. One whose effect is hidden by a later mistake isn't named, so entering just the named deliveries correctly doesn't always make the row agree. The alternative is to name a smallest set that does, which takes a search for each row, and may have several answers.
-- **Can a delivery that was missed be added later?** Not here, since the spec speaks only of amending one. One that was entered by mistake can be made void. So if a legal ball of the first innings is amended to a wide after the chase has begun, and that leaves the innings a ball short, none of the chase is scored while the amendment stands. Nor can an `innings 2` that came too early be taken back. The alternatives are to let a short innings stand, or to add events that the old scorer's validation doesn't have.
+None.
 
 ## Rules that must always hold
 1. The team total always equals the batters' runs plus extras.
@@ -12,9 +9,17 @@
 3. An amended match gives exactly the scorecard of one entered correctly, or names the later delivery that has become impossible.
 4. Neither scorer is given an event that the old scorer's validation refuses.
 5. Every difference between the scorecards is printed, with a delivery that's responsible for it.
+6. A match with missed and amended deliveries gives exactly the new scorecard of one entered correctly in the order of play, or names the first delivery in that order that's impossible.
+7. Entering a missed delivery never changes the others' numbers, outcomes, innings or order, and never makes one played before it impossible.
 
 ## Other rules
 - The first line that validation refuses ends the run, and no scorecard is printed.
+- Validation checks `missed N before M OUTCOME` from left to right, and gives the first fault. M has to have been entered already, so it can't be N.
+- An amendment or a missed delivery stands even if it makes a delivery impossible, or is impossible itself.
+- A delivery that's moved into another over goes to that over's bowler, so a bowler never makes one impossible.
+- An amendment or a missed delivery that changes which delivery is impossible, or why, is followed by an indented remark. It says "has become impossible" if that delivery was being scored just before the event, and otherwise "is impossible".
+- Blame has no search for a smallest set. Mistakes that cancel out aren't named, unless one between them changes the row too. One whose effect is hidden by a later mistake isn't named, so entering just the named deliveries correctly doesn't always make the row agree.
+- In finding the causes, a `missed` event is about N and not M. So it's kept if N was scored, even if M wasn't.
 - A no-ball counts as a ball faced, and a wide doesn't. Both are charged to the bowler in full.
 - All of a winning delivery's runs count.
 - A new batter takes the dismissed striker's end.
