@@ -99,7 +99,7 @@ fn run_trials(scorer: Scorer, events: [Event]) -> List<Trial> {
   claim every trial in result { is_fair(trial.cause, scorer, events) }
 
   var trials = List<Trial>()
-  if scorer.play.impossible() is some(impossible) {
+  if scorer.impossible() is some(impossible) {
     card = OldScorer.score(scorer.fixture, put_right(scorer, events, 0))
     trials.push(Trial { cause: :impossible(impossible.number), card })
   }

@@ -1,8 +1,8 @@
 // Gives a feed to the new scorer, and tells what became of each amendment.
 import ./game { Event, Outcome }
 import ./old_scorer { Feed }
-import ./play { Impossible, Objection }
-import ./scorer { Scorer, as_last_amended }
+import ./play { Objection }
+import ./scorer { Impossible, Scorer, as_last_amended }
 
 pub data Followed { scorer: Scorer, remarks: List<Text> }
 
@@ -14,14 +14,14 @@ pub fn follow(feed: Feed) -> Followed {
   var scorer = Scorer(feed.fixture), remarks = List<Text>()
   for event in feed.events {
     if event is :amend(amendment) {
-      from = outcome_text(scorer.deliveries[amendment.number - 1].outcome)
+      from = outcome_text(scorer.deliveries[scorer.position(amendment.number)].outcome)
       to = outcome_text(amendment.outcome)
       remarks.push("Delivery {amendment.number} is amended from {from} to {to}.")
     }
 
-    before = scorer.play.impossible()
+    before = scorer.impossible()
     scorer.apply(event)
-    if consequence(event, before, scorer.play.impossible()) is some(remark) { remarks.push(remark) }
+    if consequence(event, before, scorer.impossible()) is some(remark) { remarks.push(remark) }
   }
 
   Followed { scorer, remarks }

@@ -1,7 +1,7 @@
 // Scores a match from its deliveries, and stops at the first one that couldn't have happened.
 part proofs/play
 
-import ./game { Delivery, DeliveryNumber, Ending, Fixture, InningsIndex, Scorecard }
+import ./game { Delivery, Ending, Fixture, InningsIndex, Scorecard }
 import ./innings { Innings }
 import ./laws
 
@@ -9,8 +9,6 @@ pub type Objection =
   | innings_over(Ending)
   | first_innings_unfinished
   | not_on_strike(dismissed: Text, striker: Text)
-
-pub data Impossible { number: DeliveryNumber, objection: Objection }
 
 pub type Play {
   pub readonly first: Innings,
@@ -43,13 +41,6 @@ pub fn Play.scorecard(self) -> Scorecard {
   claim result.innings[0] == @first.card and result.innings[1] == @second.card
 
   Scorecard { innings: [@first.card, @second.card] }
-}
-
-pub fn Play.impossible(self) -> Impossible? {
-  claim result?.objection == @objection
-  claim if result is some(impossible) { impossible.number == @scored + 1 }
-
-  Impossible { number: @scored + 1, objection: try @objection }
 }
 
 // Says why this can't be the next delivery, or returns none if it can.

@@ -5,8 +5,8 @@ import ./blame { Cause, Comparison }
 import ./commentary
 import ./game { Fixture }
 import ./old_scorer { Feed, OldScorer }
-import ./play { Impossible, entered_correctly }
-import ./scorer { as_last_amended }
+import ./play { entered_correctly }
+import ./scorer { Impossible, as_last_amended }
 
 pub data Report { text: Text, is_clean: Bool }
 
@@ -41,7 +41,7 @@ pub fn shadow(feed: Feed) -> Report {
   followed = commentary.follow(feed)
   comparisons = blame.compare(followed.scorer, feed.events)
   differing = comparisons.count(each => each.old_cell != each.new_cell)
-  impossible = followed.scorer.play.impossible()
+  impossible = followed.scorer.impossible()
 
   var opening = paragraph([title(feed.fixture)]) + "\n"
   if not followed.remarks.is_empty() { opening += paragraph(followed.remarks) + "\n" }

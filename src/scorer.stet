@@ -1,12 +1,19 @@
 // The new scorer. It keeps every delivery, and answers an amendment by scoring them all again.
-import ./game { Amendment, Delivery, Event, Fixture }
-import ./play { Play, accounts_for, counts_each_once, entered_correctly, keeps_to_limits, replay }
+import ./game { Amendment, Delivery, DeliveryNumber, Event, Fixture }
+import ./play {
+  Objection, Play, accounts_for, counts_each_once, entered_correctly, keeps_to_limits, replay,
+}
+
+pub data Impossible { number: DeliveryNumber, objection: Objection }
 
 pub type Scorer {
   pub readonly fixture: Fixture,
-  pub readonly deliveries: List<Delivery>,  // as last amended
+  pub readonly deliveries: List<Delivery>,     // in the order of play, as last amended
+  pub readonly numbers: List<DeliveryNumber>,  // of those deliveries
   pub readonly play: Play,
 }
+  claim @numbers.size == @deliveries.size
+
   // Whatever was amended, and whenever, the match is as if it had been entered correctly.
   claim @play == entered_correctly(@fixture, @deliveries)
   claim accounts_for(@play, @fixture, @deliveries)
@@ -18,7 +25,21 @@ pub type Scorer {
 pub fn Scorer.new(fixture: Fixture) -> Scorer {
   claim result.fixture == fixture and result.deliveries.is_empty()
 
-  Scorer { fixture, deliveries: [], play: Play(fixture) }
+  Scorer { fixture, deliveries: [], numbers: [], play: Play(fixture) }
+}
+
+// The delivery before which the score is held.
+pub fn Scorer.impossible(self) -> Impossible? {
+  claim result?.objection == @play.objection
+  claim if result is some(impossible) { impossible.number == @numbers[@play.scored] }
+
+  objection = try @play.objection
+  Impossible { number: @numbers[@play.scored], objection }
+}
+
+// How many deliveries were played before this one.
+pub fn Scorer.position(self, number: DeliveryNumber) -> Size {
+  @numbers.find(number) else panic("validation refuses a delivery that hasn't been entered")
 }
 
 // The deliveries that these events enter, each with the outcome that it was last given.
@@ -50,6 +71,7 @@ fn Scorer.enter(edit self, delivery: Delivery) {
   claim @fixture == old @fixture and @deliveries == old @deliveries + [delivery]
 
   @deliveries.push(delivery)
+  @numbers.push(@numbers.size + 1)
   @play.advance(@fixture, delivery)
 }
 
@@ -59,14 +81,14 @@ fn Scorer.amend(edit self, amendment: Amendment) {
   // The named delivery gets its new outcome, and nothing else that was entered changes.
   claim @fixture == old @fixture and @deliveries.size == old @deliveries.size
   claim every at, was in old @deliveries {
-    is_named = at + 1 == amendment.number
+    is_named = @numbers[at] == amendment.number
     @deliveries[at] == if is_named { Delivery { ..was, outcome: amendment.outcome } } else { was }
   }
 
   // An amendment never makes an earlier delivery impossible.
-  claim @play.scored >= min(amendment.number - 1, old @play.scored)
+  claim @play.scored >= min(@position(amendment.number), old @play.scored)
 
-  index = amendment.number - 1
+  index = @position(amendment.number)
   spec before = @deliveries
   @deliveries[index].outcome = amendment.outcome
   prove @deliveries[..index] == before[..index]

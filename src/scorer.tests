@@ -2,13 +2,14 @@ import ./game { Bowler, Outcome, Score }
 import ./helpers { amend, balls, dots, small_fixture }
 import ./invented { invent }
 import ./old_scorer { OldScorer }
-import ./play { Impossible }
 
-fn play_of(events: [Event]) -> Play {
+fn scorer_of(events: [Event]) -> Scorer {
   var scorer = Scorer(small_fixture(2))
   for event in events { scorer.apply(event) }
-  scorer.play
+  scorer
 }
+
+fn play_of(events: [Event]) -> Play { scorer_of(events).play }
 
 test "an amended single gives the runs that follow to the other batter" {
   card = play_of(balls([:runs(1), :runs(4), :runs(6)]) + amend(1, :runs(2))).first.card
@@ -27,7 +28,7 @@ test "a wide that was really legal moves a ball to the next bowler, and repairs 
 
 test "an amendment names the wicket that it made impossible, and a second one mends it" {
   broken = balls([:runs(1), :out("Bela"), :runs(4)]) + amend(1, :runs(2))
-  expect play_of(broken).impossible()
+  expect scorer_of(broken).impossible()
     == Impossible { number: 2, objection: :not_on_strike("Bela", "Asha") }
 
   // The six arrives while the score is held, and isn't lost.
@@ -38,8 +39,8 @@ test "an amendment names the wicket that it made impossible, and a second one me
 
 test "an amendment to the first innings can end the chase sooner" {
   entered = balls([Outcome.runs(6)] + dots(11), [:runs(4), :runs(1), :runs(2)])
-  expect play_of(entered).impossible() is none
-  expect play_of(entered + amend(1, :runs(4))).impossible()
+  expect scorer_of(entered).impossible() is none
+  expect scorer_of(entered + amend(1, :runs(4))).impossible()
     == Impossible { number: 15, objection: :innings_over(:target_reached) }
 }
 
@@ -55,6 +56,6 @@ test "an amended match has the scorecard that the old scorer gives one entered c
   for event in game.events { scorer.apply(event) }
 
   correct = game.truth.map(delivery => Event.ball(delivery))
-  expect scorer.play.impossible() is none
+  expect scorer.impossible() is none
   expect scorer.play.scorecard() == OldScorer.score(game.fixture, correct)
 }
