@@ -7,7 +7,7 @@ import ./game { DeliveryNumber, Event, Fixture, Scorecard }
 import ./old_scorer { OldScorer }
 import ./play { replay }
 import ./rows { Row }
-import ./scorer { Scorer, as_last_amended }
+import ./scorer { Scorer, as_played }
 
 pub type Cause =
   | amended(DeliveryNumber)     // the old scorer mishandled an amendment to it
@@ -53,7 +53,7 @@ spec fn is_amended(number: Int, events: [Event]) -> Bool {
 
 // Compares every row.
 pub fn compare(scorer: Scorer, events: [Event]) -> List<Comparison> {
-  proved require scorer.deliveries == as_last_amended(events)
+  proved require scorer.deliveries == as_played(events)
 
   // The old card is the answer for the events as they came, and not for one of the experiments.
   claim any OldScorer.score(asked, given) returned answer {
@@ -136,6 +136,7 @@ fn put_right(scorer: Scorer, events: [Event], count: Int) -> List<Event> {
         }
       }
       :amend(amendment) => if count < amendment.number <= scorer.play.scored { kept.push(event) }
+      :missed(_) => panic("validation doesn't accept a missed delivery yet")
     }
   }
 

@@ -210,6 +210,11 @@ fn feed_text(fixture: Fixture, events: [Event]) -> Text {
         text += "ball {entered} {feed_words(delivery.outcome)}\n"
       }
       :amend(amendment) => text += "amend {amendment.number} {feed_words(amendment.outcome)}\n"
+      :missed(missed) => {
+        entered += 1
+        place = "{missed.side.name} {missed.neighbor}"
+        text += "missed {entered} {place} {feed_words(missed.delivery.outcome)}\n"
+      }
     }
   }
 

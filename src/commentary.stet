@@ -1,44 +1,61 @@
-// Gives a feed to the new scorer, and tells what became of each amendment.
+// Gives a feed to the new scorer, and tells what became of each amendment and missed delivery.
 import ./game { Event, Outcome }
 import ./old_scorer { Feed }
 import ./play { Objection }
-import ./scorer { Impossible, Scorer, as_last_amended }
+import ./scorer { Impossible, Scorer, as_played, order_of_play }
 
 pub data Followed { scorer: Scorer, remarks: List<Text> }
 
 pub fn follow(feed: Feed) -> Followed {
   // The scorer is given every event, once and in order.
   claim result.scorer.fixture == feed.fixture
-  claim result.scorer.deliveries == as_last_amended(feed.events)
+  claim result.scorer.deliveries == as_played(feed.events)
+  claim result.scorer.numbers == order_of_play(feed.events)
 
   var scorer = Scorer(feed.fixture), remarks = List<Text>()
   for event in feed.events {
-    if event is :amend(amendment) {
-      from = outcome_text(scorer.deliveries[scorer.position(amendment.number)].outcome)
-      to = outcome_text(amendment.outcome)
-      remarks.push("Delivery {amendment.number} is amended from {from} to {to}.")
-    }
+    if correction_text(event, scorer) is some(remark) { remarks.push(remark) }
 
-    before = scorer.impossible()
+    (was_impossible, was_scored) = (scorer.impossible(), scorer.play.scored)
     scorer.apply(event)
-    if consequence(event, before, scorer.impossible()) is some(remark) { remarks.push(remark) }
+    if scorer.impossible() != was_impossible {
+      remarks.push(consequence(event, was_scored, scorer))
+    }
   }
 
   Followed { scorer, remarks }
 }
 
-// An amendment's consequence is indented below it.
-fn consequence(event: Event, before: Impossible?, after: Impossible?) -> Text? {
-  if after == before { return none }
-  impossible = after else return "  Every delivery is possible again."
-  reason = objection_text(impossible.objection)
+// Tells of an event that the scorer is about to be given, unless it's just the next ball.
+fn correction_text(event: Event, scorer: Scorer) -> Text? {
   match event {
-    :ball(_) => "Delivery {impossible.number} is impossible: {reason}."
-    :amend(_) if before is some(earlier) and earlier.number <= impossible.number => {
-      "  Delivery {impossible.number} is impossible: {reason}."
+    :ball(_) => none
+    :amend(amendment) => {
+      from = outcome_text(scorer.deliveries[scorer.position(amendment.number)].outcome)
+      "Delivery {amendment.number} is amended from {from} to {outcome_text(amendment.outcome)}."
     }
-    :amend(_) => "  Delivery {impossible.number} has become impossible: {reason}."
+    :missed(missed) => {
+      number = scorer.numbers.size + 1
+      place = "{missed.side.name} delivery {missed.neighbor}"
+      "Delivery {number} is entered {place}, as {outcome_text(missed.delivery.outcome)}."
+    }
   }
+}
+
+// Tells what's impossible now that the scorer has had this event, before which it had scored
+// `was_scored` deliveries. A correction's consequence is indented below it.
+fn consequence(event: Event, was_scored: Size, scorer: Scorer) -> Text {
+  impossible = scorer.impossible() else return "  Every delivery is possible again."
+  has_become = match event {
+    :ball(_) => false
+    :amend(_) => scorer.play.scored < was_scored
+    // The missed delivery wasn't being scored, and those after it have moved up by one place.
+    :missed(_) => impossible.number != scorer.numbers.size and scorer.play.scored - 1 < was_scored
+  }
+
+  indent = if event is :ball(_) { "" } else { "  " }
+  verb = if has_become { "has become" } else { "is" }
+  "{indent}Delivery {impossible.number} {verb} impossible: {objection_text(impossible.objection)}."
 }
 
 fn outcome_text(outcome: Outcome) -> Text {

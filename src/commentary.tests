@@ -1,4 +1,4 @@
-import ./helpers { amend, balls, dots, small_fixture }
+import ./helpers { amend, balls, dots, missed, small_fixture }
 
 fn remarks_on(events: [Event]) -> List<Text> {
   follow(Feed { fixture: small_fixture(1), events }).remarks
@@ -41,6 +41,42 @@ test "a ball taken out of the first innings makes the chase impossible" {
   expect remarks_on(balls(dots(6), dots(2)) + amend(6, :no_ball(0))) == [
     "Delivery 6 is amended from 0 runs to a no-ball.",
     "  Delivery 7 has become impossible: the first innings hadn't ended.",
+  ]
+}
+
+test "the ball that a first innings is owed lets the chase be scored" {
+  events = balls(dots(6), dots(2)) + amend(6, :wide(0)) + missed(:after, 6, :runs(2))
+  expect remarks_on(events)[2..]
+    == ["Delivery 9 is entered after delivery 6, as 2 runs.", "  Every delivery is possible again."]
+}
+
+test "a delivery has become impossible only if it was being scored, whatever its number" {
+  events = balls(dots(6))
+    + missed(:before, 1, :runs(0))
+    + missed(:after, 6, :runs(4))
+    + missed(:after, 2, :out("Bela"))
+    + amend(9, :void)
+    + amend(7, :out("Bela"))
+  expect remarks_on(events) == [
+    "Delivery 7 is entered before delivery 1, as 0 runs.",
+    "  Delivery 6 has become impossible: the last over had already ended.",
+    "Delivery 8 is entered after delivery 6, as 4 runs.",
+    "Delivery 9 is entered after delivery 2, as Bela out.",
+    "  Delivery 9 is impossible: Bela is given out, but Asha was on strike.",
+    "Delivery 9 is amended from Bela out to void.",
+    "  Delivery 6 is impossible: the last over had already ended.",
+    "Delivery 7 is amended from 0 runs to Bela out.",
+    "  Delivery 7 has become impossible: Bela is given out, but Asha was on strike.",
+  ]
+}
+
+test "a missed delivery that only moves the impossible one says so if the reason changes" {
+  events = balls([:out("Charu")]) + missed(:before, 1, :runs(0)) + missed(:before, 1, :runs(1))
+  expect remarks_on(events) == [
+    "Delivery 1 is impossible: Charu is given out, but Asha was on strike.",
+    "Delivery 2 is entered before delivery 1, as 0 runs.",
+    "Delivery 3 is entered before delivery 1, as 1 run.",
+    "  Delivery 1 is impossible: Charu is given out, but Bela was on strike.",
   ]
 }
 

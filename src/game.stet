@@ -5,7 +5,7 @@ pub const balls_per_over = 6
 pub type Runs = Int where 0 <= it <= 6
 pub type Overs = Int where it >= 1
 pub type InningsIndex = Int where 0 <= it <= 1
-pub type DeliveryNumber = Int where it >= 1  // It counts every delivery of the match, legal or not.
+pub type DeliveryNumber = Int where it >= 1  // It counts deliveries as entered, legal or not.
 
 // What happened to one delivery. It doesn't say who faced or who bowled, because an amendment to an
 // earlier delivery can change both.
@@ -26,7 +26,12 @@ pub data Fixture { overs: Overs, teams: [Team; 2] }
 pub data Delivery { innings: InningsIndex, outcome: Outcome }
 
 pub data Amendment { number: DeliveryNumber, outcome: Outcome }
-pub type Event = ball(Delivery) | amend(Amendment)
+
+// A delivery that's entered late, next to one in the same innings. It takes the next number.
+pub data Missed { side: Side, neighbor: DeliveryNumber, delivery: Delivery }
+pub type Side = before | after
+
+pub type Event = ball(Delivery) | amend(Amendment) | missed(Missed)
 
 pub type Status = waiting | not_out | out(Size)  // `out` has the position of the bowler.
 

@@ -1,4 +1,7 @@
-import ./game { Amendment, Delivery, DeliveryNumber, Event, Fixture, Outcome, Overs, Team }
+import ./game {
+  Amendment, Delivery, DeliveryNumber, Event, Fixture, InningsIndex, Missed, Outcome, Overs, Side,
+  Team,
+}
 
 pub fn small_fixture(overs: Overs) -> Fixture {
   kites = Team { name: "Kites", players: ["Asha", "Bela", "Charu"], bowlers: ["Charu", "Bela"] }
@@ -19,6 +22,15 @@ pub fn balls(first: [Outcome], second: [Outcome] = []) -> List<Event> {
 
 pub fn amend(number: DeliveryNumber, outcome: Outcome) -> List<Event> {
   [:amend(Amendment { number, outcome })]
+}
+
+pub fn missed(
+  side: Side,
+  neighbor: DeliveryNumber,
+  outcome: Outcome,
+  innings: InningsIndex = 0,
+) -> List<Event> {
+  [:missed(Missed { side, neighbor, delivery: Delivery { innings, outcome } })]
 }
 
 // The start of a feed for `small_fixture(2)`. Its events begin on line 8.

@@ -6,15 +6,15 @@ import ./commentary
 import ./game { Fixture }
 import ./old_scorer { Feed, OldScorer }
 import ./play { entered_correctly }
-import ./scorer { Impossible, as_last_amended }
+import ./scorer { Impossible, as_played, order_of_play }
 
 pub data Report { text: Text, is_clean: Bool }
 
 pub fn shadow(feed: Feed) -> Report {
-  spec correct = entered_correctly(feed.fixture, as_last_amended(feed.events))
+  spec correct = entered_correctly(feed.fixture, as_played(feed.events))
 
   // The old scorer's card for the feed is compared with the card of the feed's deliveries, each
-  // entered once as it was last amended.
+  // entered once, in the order of play, as it was last amended.
   claim blame.compare.calls.size == 1
   claim any blame.compare(_, _) returned compared {
     any OldScorer.score(asked, given) returned answer {
@@ -36,7 +36,9 @@ pub fn shadow(feed: Feed) -> Report {
   }
 
   // A scorecard that stops short is never printed without the delivery that stopped it.
-  claim if correct.objection is not none { result.text.contains(stops_before(correct.scored + 1)) }
+  claim if correct.objection is not none {
+    result.text.contains(stops_before(order_of_play(feed.events)[correct.scored]))
+  }
 
   followed = commentary.follow(feed)
   comparisons = blame.compare(followed.scorer, feed.events)

@@ -1,5 +1,5 @@
-// The new scorer. It keeps every delivery, and answers an amendment by scoring them all again.
-import ./game { Amendment, Delivery, DeliveryNumber, Event, Fixture }
+// The new scorer. It keeps every delivery, and scores them all again when one is amended or missed.
+import ./game { Amendment, Delivery, DeliveryNumber, Event, Fixture, Missed }
 import ./play {
   Objection, Play, accounts_for, counts_each_once, entered_correctly, keeps_to_limits, replay,
 }
@@ -42,7 +42,7 @@ pub fn Scorer.position(self, number: DeliveryNumber) -> Size {
   @numbers.find(number) else panic("validation refuses a delivery that hasn't been entered")
 }
 
-// The deliveries that these events enter, each with the outcome that it was last given.
+// The deliveries that these events enter, by number, each with the outcome that it was last given.
 pub spec fn as_last_amended(events: [Event]) -> [Delivery] {
   last = events.last() else return []
   after_event(as_last_amended(events[..events.size - 1]), last)
@@ -51,6 +51,7 @@ pub spec fn as_last_amended(events: [Event]) -> [Delivery] {
 spec fn after_event(deliveries: [Delivery], event: Event) -> [Delivery] {
   match event {
     :ball(delivery) => deliveries + [delivery]
+    :missed(missed) => deliveries + [missed.delivery]
     :amend(amendment) => {
       was = deliveries.get(amendment.number - 1) else return deliveries
       deliveries.with_item_at(amendment.number - 1, Delivery { ..was, outcome: amendment.outcome })
@@ -58,12 +59,41 @@ spec fn after_event(deliveries: [Delivery], event: Event) -> [Delivery] {
   }
 }
 
+// Their numbers, in the order that they were played.
+pub spec fn order_of_play(events: [Event]) -> [Int] {
+  claim result.size == as_last_amended(events).size
+  claim every number in result { 1 <= number <= result.size }
+
+  last = events.last() else return []
+  order_after(order_of_play(events[..events.size - 1]), last)
+}
+
+spec fn order_after(order: [Int], event: Event) -> [Int] {
+  match event {
+    :ball(_) => order + [order.size + 1]
+    :amend(_) => order
+    :missed(missed) => {
+      at = order.find(missed.neighbor) else return order + [order.size + 1]
+      match missed.side {
+        :before => order[..at] + [order.size + 1] + order[at..]
+        :after => order[..at + 1] + [order.size + 1] + order[at + 1..]
+      }
+    }
+  }
+}
+
+// The match as it should have been entered.
+pub spec fn as_played(events: [Event]) -> [Delivery] {
+  order_of_play(events).map(number => as_last_amended(events)[number - 1])
+}
+
 pub fn Scorer.apply(edit self, event: Event) {
-  claim @fixture == old @fixture and @deliveries == after_event(old @deliveries, event)
+  claim @fixture == old @fixture and @numbers == order_after(old @numbers, event)
 
   match event {
     :ball(delivery) => @enter(delivery)
     :amend(amendment) => @amend(amendment)
+    :missed(missed) => @enter_missed(missed)
   }
 }
 
@@ -73,6 +103,13 @@ fn Scorer.enter(edit self, delivery: Delivery) {
   @deliveries.push(delivery)
   @numbers.push(@numbers.size + 1)
   @play.advance(@fixture, delivery)
+}
+
+fn Scorer.enter_missed(edit self, missed: Missed) {
+  index = @position(missed.neighbor) + if missed.side is :after { 1 } else { 0 }
+  @deliveries.insert(index, missed.delivery)
+  @numbers.insert(index, @numbers.size + 1)
+  @play = replay(@fixture, @deliveries)
 }
 
 fn Scorer.amend(edit self, amendment: Amendment) {

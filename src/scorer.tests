@@ -1,5 +1,5 @@
 import ./game { Bowler, Outcome, Score }
-import ./helpers { amend, balls, dots, small_fixture }
+import ./helpers { amend, balls, dots, missed, small_fixture }
 import ./invented { invent }
 import ./old_scorer { OldScorer }
 
@@ -47,6 +47,43 @@ test "an amendment to the first innings can end the chase sooner" {
 test "the last amendment to a delivery stands" {
   entered = balls([:runs(1), :runs(4)])
   expect play_of(entered + amend(1, :void) + amend(1, :runs(1))) == play_of(entered)
+}
+
+test "a missed single gives the runs that follow to the other batter" {
+  late =
+    balls([:runs(2), :runs(4)]) + each(missed(:after, 1, :runs(1)), missed(:before, 2, :runs(1)))
+  expect play_of(late) == play_of(balls([:runs(2), :runs(1), :runs(4)]))
+  expect play_of(late).first.card.batters.map(batter => batter.runs) == [3, 4, 0]
+}
+
+test "a missed delivery goes right beside its neighbor, and a ball goes last" {
+  (late, expected) = each(
+    (missed(:after, 1, :void) + missed(:after, 1, :void), [1, 4, 3, 2, 5]),
+    (missed(:before, 1, :void) + missed(:before, 1, :void), [3, 4, 1, 2, 5]),
+    (missed(:after, 2, :void) + missed(:before, 3, :void), [1, 2, 4, 3, 5]),
+  )
+
+  expect scorer_of(balls(dots(2)) + late + balls(dots(1))).numbers == expected
+}
+
+test "an amendment finds its delivery by number, wherever that was played" {
+  events = balls(dots(2)) + missed(:before, 1, :runs(0)) + amend(3, :runs(1)) + amend(1, :runs(4))
+  expect play_of(events) == play_of(balls([:runs(1), :runs(4), :runs(0)]))
+}
+
+test "a missed delivery that's impossible still stands, and holds the score" {
+  broken = balls([:runs(2), :runs(4)]) + missed(:after, 1, :out("Bela"))
+  expect scorer_of(broken).impossible()
+    == Impossible { number: 3, objection: :not_on_strike("Bela", "Asha") }
+  expect play_of(broken).first.card.total == 2
+  expect play_of(broken + amend(1, :runs(1))) == play_of(balls([:runs(1), :out("Bela"), :runs(4)]))
+}
+
+test "a chase that began early is mended by making its deliveries void, and entering them as missed" {
+  early = balls(dots(11), [:runs(4), :runs(1)])
+  mended = play_of(early + amend(12, :void) + missed(:after, 11, :runs(4)))
+  expect mended.objection is none
+  expect mended.scorecard() == play_of(balls(dots(11) + [Outcome.runs(4)], [:runs(1)])).scorecard()
 }
 
 // The old scorer shares no code with this one, and is right as long as nothing is amended.
