@@ -2,8 +2,8 @@
 from cricket import feed
 from cricket.scorer import Scorer
 from stet import (
-    Amendment, BadFeed, Batter, Bowler, Delivery, Event, Feed, Fixture, InningsCard, Outcome, Score,
-    Scorecard, Status, Team,
+    Amendment, BadFeed, Batter, Bowler, Delivery, Event, Feed, Fixture, InningsCard, Missed,
+    Outcome, Score, Scorecard, Side, Status, Team,
 )
 
 
@@ -28,6 +28,9 @@ def event_to_stet(event):
     outcome = outcome_to_stet(event.outcome)
     if isinstance(event, feed.Ball):
         return Event.ball(Delivery(event.innings, outcome))
+    if isinstance(event, feed.Missed):
+        side = Side.before if event.side == "before" else Side.after
+        return Event.missed(Missed(side, event.neighbor, Delivery(event.innings, outcome)))
     return Event.amend(Amendment(event.number, outcome))
 
 
@@ -51,6 +54,10 @@ def event_from_stet(event):
             return feed.Ball(delivery.innings, outcome_from_stet(delivery.outcome))
         case Event.amend(amendment):
             return feed.Amend(amendment.number, outcome_from_stet(amendment.outcome))
+        case Event.missed(missed):
+            side = "before" if missed.side == Side.before else "after"
+            innings, outcome = missed.delivery
+            return feed.Missed(side, missed.neighbor, innings, outcome_from_stet(outcome))
 
 
 def outcome_from_stet(outcome):

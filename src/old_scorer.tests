@@ -1,5 +1,5 @@
 import ./game { Outcome, Score }
-import ./helpers { amend, balls, dots, small_fixture, small_heading }
+import ./helpers { amend, balls, dots, missed, small_fixture, small_heading }
 
 test "a feed is read as its fixture and its events" {
   feed = OldScorer.validate(
@@ -89,4 +89,13 @@ test "the old scorer drops a delivery after the innings is over, and any amendme
   events = balls(dots(6) + [Outcome.runs(4)]) + amend(7, :runs(6))
   expect OldScorer.score(small_fixture(1), events)
     == OldScorer.score(small_fixture(1), balls(dots(6)))
+}
+
+test "the old scorer takes a missed delivery as the next ball of its innings, or drops it" {
+  late = missed(each(:before, :after), 1, :runs(1))
+  fixture = small_fixture(1)
+  expect OldScorer.score(fixture, balls([:runs(2), :runs(4)], dots(1)) + late + amend(4, :runs(3)))
+    == OldScorer.score(fixture, balls([:runs(2), :runs(4), :runs(3)], dots(1)))
+  expect OldScorer.score(fixture, balls(dots(6), dots(1)) + late + amend(8, :runs(3)))
+    == OldScorer.score(fixture, balls(dots(6), dots(1)))
 }

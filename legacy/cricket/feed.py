@@ -15,6 +15,9 @@ Outcome = namedtuple("Outcome", "kind runs batter", defaults=[0, None])
 Ball = namedtuple("Ball", "innings outcome")
 Amend = namedtuple("Amend", "number outcome")
 
+# The side is "before" or "after".
+Missed = namedtuple("Missed", "side neighbor innings outcome")
+
 
 class FeedError(Exception):
     def __init__(self, line, reason):

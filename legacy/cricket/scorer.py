@@ -7,7 +7,7 @@ exists to show, so don't mend it here.
 """
 from dataclasses import dataclass
 
-from .feed import Ball, Outcome
+from .feed import Amend, Outcome
 
 BALLS_PER_OVER = 6
 LEGAL = ("runs", "out")
@@ -104,10 +104,11 @@ class Scorer:
         self.entries = []  # One for each delivery, which is None if it was dropped.
 
     def apply(self, event):
-        if isinstance(event, Ball):
-            self.ball(event.innings, event.outcome)
-        else:
+        if isinstance(event, Amend):
             self.amend(event.number, event.outcome)
+        else:
+            # A missed delivery is taken as the next ball of its innings, wherever it was bowled.
+            self.ball(event.innings, event.outcome)
 
     def ball(self, index, outcome):
         """Scores a delivery, or drops it without a word if its innings is over."""
