@@ -2,8 +2,8 @@
 //
 // It does that by experiment. The old scorer is given the match again and again, with one more
 // mistake put right each time, and a row is blamed on the steps that change it. What still differs
-// when no amendment is left is a disagreement about scoring itself.
-import ./game { DeliveryNumber, Event, Fixture, Scorecard }
+// when no mistake is left is a disagreement about scoring itself.
+import ./game { Amendment, DeliveryNumber, Event, Fixture, Missed, Scorecard }
 import ./old_scorer { OldScorer }
 import ./play { replay }
 import ./rows { Row }
@@ -11,6 +11,7 @@ import ./scorer { Scorer, as_played }
 
 pub type Cause =
   | amended(DeliveryNumber)     // the old scorer mishandled an amendment to it
+  | missed(DeliveryNumber)      // it was entered late, and may have been amended too
   | impossible(DeliveryNumber)  // the new scorer stopped there, and the old one didn't
   | scored(DeliveryNumber)      // they score it differently, even if it's entered correctly
   | before_play                 // they disagree before a ball is bowled
@@ -37,14 +38,22 @@ pub spec fn compares(
     }
 }
 
-// A delivery is blamed for an amendment only if it was amended and scored, and for being impossible
-// only if the new scorer stopped there.
+// A delivery is blamed for being amended or missed only if it was, and was scored, and for being
+// impossible only if the new scorer stopped there. One that was missed is always named as missed.
 spec fn is_fair(cause: Cause, scorer: Scorer, events: [Event]) -> Bool {
+  scored = scorer.numbers[..scorer.play.scored]
   match cause {
-    :amended(number) => number <= scorer.play.scored and is_amended(number, events)
-    :impossible(number) => scorer.play.objection is not none and number == scorer.play.scored + 1
+    :amended(number) =>
+      scored.has(number) and is_amended(number, events) and not is_missed(number, events)
+    :missed(number) => scored.has(number) and is_missed(number, events)
+    :impossible(number) =>
+      scorer.play.objection is not none and number == scorer.numbers[scorer.play.scored]
     :scored(_) | :before_play => true
   }
+}
+
+spec fn is_missed(number: Int, events: [Event]) -> Bool {
+  events.filter(event => event is not :amend(_)).get(number - 1) is some(:missed(_))
 }
 
 spec fn is_amended(number: Int, events: [Event]) -> Bool {
@@ -84,7 +93,7 @@ pub fn compare(scorer: Scorer, events: [Event]) -> List<Comparison> {
     new_cell = row.cell(fixture, new_card)
     cells = [copy old_cell] + trials.map(trial => row.cell(fixture, trial.card)) + [copy new_cell]
     causes = lasting_changes(cells).map(step => {
-      trials.get(step)?.cause else scoring_cause(fixture, row, snapshots)
+      trials.get(step)?.cause else scoring_cause(scorer, row, snapshots)
     })
 
     comparisons.push(Comparison { row, old_cell, new_cell, causes })
@@ -93,8 +102,8 @@ pub fn compare(scorer: Scorer, events: [Event]) -> List<Comparison> {
   comparisons
 }
 
-// First cuts the match off where the new scorer stopped, if it did. Then enters each amended
-// delivery correctly in place of its amendments, earliest first.
+// First cuts the match off where the new scorer stopped, if it did. Then puts right each amended or
+// missed delivery, earliest in the order of play first.
 fn run_trials(scorer: Scorer, events: [Event]) -> List<Trial> {
   claim every trial in result { is_fair(trial.cause, scorer, events) }
 
@@ -104,40 +113,57 @@ fn run_trials(scorer: Scorer, events: [Event]) -> List<Trial> {
     trials.push(Trial { cause: :impossible(impossible.number), card })
   }
 
-  var amended = Set<DeliveryNumber>()
-  for event in events {
-    invariant every number in amended { is_fair(:amended(number), scorer, events) }
-
-    if event is :amend(amendment) and amendment.number <= scorer.play.scored {
-      amended.add(amendment.number)
-    }
-  }
-
-  for number in amended.keys().sorted() {
-    card = OldScorer.score(scorer.fixture, put_right(scorer, events, number))
-    trials.push(Trial { cause: :amended(number), card })
+  mistakes = mistakes_by_number(events)
+  for at, number in scorer.numbers[..scorer.play.scored] {
+    cause = mistakes[number - 1] else continue
+    card = OldScorer.score(scorer.fixture, put_right(scorer, events, at + 1))
+    trials.push(Trial { cause, card })
   }
 
   trials
 }
 
-// The events about the deliveries that the new scorer scored, as they'd have been if the first
-// `count` of those had been entered correctly.
-fn put_right(scorer: Scorer, events: [Event], count: Int) -> List<Event> {
-  var kept = List<Event>(), entered = 0
+// Has an item for each delivery, which is none if it was neither missed nor amended.
+fn mistakes_by_number(events: [Event]) -> List<Cause?> {
+  var mistakes = List<Cause?>()
   for event in events {
     match event {
-      :ball(_) => {
-        entered += 1
-        if entered <= count {
-          kept.push(:ball(scorer.deliveries[entered - 1]))
-        } else if entered <= scorer.play.scored {
-          kept.push(event)
-        }
+      :ball(_) => mistakes.push(none)
+      :missed(_) => mistakes.push(:missed(mistakes.size + 1))
+      :amend(amendment) => {
+        edit mistake = mistakes[amendment.number - 1]
+        if mistake is none { mistake = :amended(amendment.number) }
       }
-      :amend(amendment) => if count < amendment.number <= scorer.play.scored { kept.push(event) }
-      :missed(_) => panic("validation doesn't accept a missed delivery yet")
     }
+  }
+
+  mistakes
+}
+
+// Enters the first `count` deliveries correctly and in the order of play. Then come the events
+// about the others that the new scorer scored. The deliveries are numbered afresh, as validation
+// requires.
+fn put_right(scorer: Scorer, events: [Event], count: Size) -> List<Event> {
+  order = scorer.numbers[..count] + scorer.numbers[count..scorer.play.scored].sorted()
+  var renumbered: List<DeliveryNumber?> = List.filled(scorer.numbers.size, none)
+  for at, number in order { renumbered[number - 1] = at + 1 }
+
+  var kept = scorer.deliveries[..count].map(delivery => Event.ball(delivery)), entered = 0
+  for event in events {
+    if event is not :amend(_) { entered += 1 }
+    about = if event is :amend(amendment) { amendment.number } else { entered }
+    number = renumbered[about - 1] else continue
+    if number <= count { continue }
+
+    kept.push(match event {
+      :ball(_) => event
+      :amend(amendment) => :amend(Amendment { ..amendment, number })
+      :missed(missed) if renumbered[missed.neighbor - 1] is some(neighbor) =>
+        :missed(Missed { ..missed, neighbor })
+      // Its neighbor is left out, so no later innings is kept, and it can go in as a ball. That's
+      // all the same to the old scorer.
+      :missed(missed) => :ball(missed.delivery)
+    })
   }
 
   kept
@@ -174,10 +200,10 @@ fn ball_by_ball(scorer: Scorer) -> List<Snapshot> {
 }
 
 // Names the delivery after which the scorers never agreed about this row again.
-fn scoring_cause(fixture: Fixture, row: Row, snapshots: [Snapshot]) -> Cause {
+fn scoring_cause(scorer: Scorer, row: Row, snapshots: [Snapshot]) -> Cause {
   agreed = snapshots.find_last_where(snapshot => {
-    row.cell(fixture, snapshot.old_card) == row.cell(fixture, snapshot.new_card)
+    row.cell(scorer.fixture, snapshot.old_card) == row.cell(scorer.fixture, snapshot.new_card)
   })
 
-  if agreed is some(count) { :scored(count + 1) } else { :before_play }
+  if agreed is some(count) { :scored(scorer.numbers[count]) } else { :before_play }
 }

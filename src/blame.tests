@@ -1,5 +1,5 @@
 import ./game { Delivery, InningsCard, Outcome }
-import ./helpers { amend, balls, dots, small_fixture }
+import ./helpers { amend, balls, dots, missed, small_fixture }
 import ./invented { invent, muddle }
 import ./old_scorer { BadFeed, Feed }
 
@@ -63,6 +63,24 @@ test "what the old scorer counts from an impossible delivery on is blamed on tha
   found = blamed(entered + amend(1, :runs(2)) + amend(3, :runs(6)))
   expect found.get("Total") == [Cause.impossible(2)]
   expect found.get("On the field") == [Cause.impossible(2), Cause.amended(1)]
+}
+
+test "a missed delivery is named once, even if it was amended too" {
+  found = blamed(balls([:runs(4)]) + missed(:before, 1, :runs(2)) + amend(2, :runs(1)))
+  expect found.keys() == ["Asha", "Bela", "On the field"]
+  expect found.all((_, causes) => causes == [Cause.missed(2)])
+}
+
+test "causes are listed in the order of play, and not by number" {
+  events = balls(dots(6)) + amend(1, :runs(2)) + amend(4, :runs(4)) + missed(:after, 2, :runs(6))
+  expect blamed(events).get("After over 1") == [Cause.amended(1), Cause.missed(7), Cause.amended(4)]
+}
+
+test "a missed delivery is kept in the experiments when its neighbor is left out" {
+  found =
+    blamed(balls([:runs(4), :out("Charu")]) + missed(:before, 2, :runs(0)) + amend(3, :runs(1)))
+  expect found.get("Total") == [Cause.impossible(2)]
+  expect found.get("On the field") == [Cause.impossible(2), Cause.missed(3)]
 }
 
 test "only deliveries that were amended are blamed" {
@@ -271,6 +289,11 @@ GenerousScorer is OldScorer {
 test "a fault in the old scoring is traced to its delivery" with OldScorer = GenerousScorer {} {
   found = blamed(balls([:runs(1), :runs(0), :wide(0), :runs(4)]) + amend(1, :runs(2)))
   expect found.keys() == ["Extras"] and found.get("Extras") == [Cause.scored(3)]
+}
+
+test "a delivery that's scored differently is named by its own number"
+    with OldScorer = GenerousScorer {} {
+  expect blamed(balls(dots(2)) + missed(:before, 1, :wide(0))).get("Extras") == [Cause.scored(3)]
 }
 
 test "no delivery is blamed for an earlier fault"

@@ -110,6 +110,7 @@ fn causes_text(causes: [Cause]) -> Text { causes.map(cause_text).join(", ") }
 fn cause_text(cause: Cause) -> Text {
   match cause {
     :amended(number) => "delivery {number}"
+    :missed(number) => "delivery {number} (missed)"
     :impossible(number) => "delivery {number} (impossible)"
     :scored(number) => "delivery {number} (scored differently)"
     :before_play => "differs before play"

@@ -188,6 +188,7 @@ test "an over's total names exactly those deliveries whose runs it missed" {
 
 test cause_text {
   :amended(12)    => "delivery 12"
+  :missed(12)     => "delivery 12 (missed)"
   :impossible(12) => "delivery 12 (impossible)"
   :scored(12)     => "delivery 12 (scored differently)"
   :before_play    => "differs before play"
