@@ -23,6 +23,26 @@ test "a feed is read as its fixture and its events" {
       + amend(1, :void)
 }
 
+test "a missed delivery is in its neighbor's innings, and takes the next number" {
+  feed = OldScorer.validate(
+    small_heading + """
+      ball 1 void
+      innings 2
+      missed 2 after 1 out Asha
+      ball 3 runs 1
+      missed 4 before 3 out Pia
+      missed 5 before 2 wide 1
+      """
+  )
+
+  expect feed.events
+    == balls([:void])
+      + missed(:after, 1, :out("Asha"))
+      + balls([], [:runs(1)])
+      + missed(:before, 3, :out("Pia"), innings: 1)
+      + missed(:before, 2, :wide(1))
+}
+
 test "a feed may have a byte-order mark, CR LF, tabs and names in any script" {
   text = "\u{feff}" + small_heading.replace("Asha", "आशा  राव") + "ball\t1  out आशा राव\n"
   expect OldScorer.validate(text.replace("\n", "\r\n")).events == balls([:out("आशा राव")])
@@ -50,7 +70,18 @@ test "a bad event is refused, with its line" {
     ("ball 1 void\namend 2 void", "9: delivery 2 hasn't been entered"),
     ("ball 1 void\namend 0 void", "9: delivery 0 hasn't been entered"),
     ("innings 2\ninnings 2", "9: the second innings has already begun"),
-    ("innings 3", "8: expected 'ball', 'amend' or 'innings 2'"),
+    ("innings 3", "8: expected 'ball', 'amend', 'missed' or 'innings 2'"),
+    ("ball 1 void\nmissed", "9: expected the delivery's number"),
+    ("ball 1 void\nmissed 3 near 9 bye", "9: expected delivery 2, not 3"),
+    ("ball 1 void\nmissed 2 near 9 bye", "9: expected 'before' or 'after'"),
+    ("ball 1 void\nmissed 2 after", "9: expected the delivery's number"),
+    ("ball 1 void\nmissed 2 after 0 bye", "9: delivery 0 hasn't been entered"),
+    ("ball 1 void\nmissed 2 after 1", "9: expected 'runs', 'wide', 'noball', 'out' or 'void'"),
+    ("missed 1 before 1 void", "8: delivery 1 hasn't been entered"),
+    (
+      "ball 1 void\ninnings 2\nmissed 2 after 1 void\namend 2 out Pia",
+      "11: Pia doesn't play for Kites",
+    ),
   )
 
   expect refusal(small_heading + events) == expected

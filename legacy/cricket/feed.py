@@ -65,8 +65,10 @@ class Reader:
                 events.append(self.ball(rest))
             elif keyword == "amend":
                 events.append(self.amend(rest))
+            elif keyword == "missed":
+                events.append(self.missed(rest))
             else:
-                self.check((keyword, rest) == ("innings", "2"), "expected 'ball', 'amend' or 'innings 2'")
+                self.check((keyword, rest) == ("innings", "2"), "expected 'ball', 'amend', 'missed' or 'innings 2'")
                 self.check(self.innings == 0, "the second innings has already begun")
                 self.innings = 1
         return Match(overs, self.teams, events)
@@ -98,19 +100,37 @@ class Reader:
             self.check(bowler in players, f"{bowler} doesn't play for {name}")
         return Team(name, players, bowlers)
 
-    def ball(self, text):
-        word, rest = first_word(text)
+    def next_delivery(self, word):
         expected = len(self.innings_of_balls) + 1
         number = self.number(word, "the delivery's number")
         self.check(number == expected, f"expected delivery {expected}, not {number}")
+
+    def entered_delivery(self, word):
+        number = self.number(word, "the delivery's number")
+        self.check(1 <= number <= len(self.innings_of_balls), f"delivery {number} hasn't been entered")
+        return number
+
+    def ball(self, text):
+        word, rest = first_word(text)
+        self.next_delivery(word)
         self.innings_of_balls.append(self.innings)
         return Ball(self.innings, self.outcome(rest, self.innings))
 
     def amend(self, text):
         word, rest = first_word(text)
-        number = self.number(word, "the delivery's number")
-        self.check(1 <= number <= len(self.innings_of_balls), f"delivery {number} hasn't been entered")
+        number = self.entered_delivery(word)
         return Amend(number, self.outcome(rest, self.innings_of_balls[number - 1]))
+
+    def missed(self, text):
+        word, rest = first_word(text)
+        self.next_delivery(word)
+        side, rest = first_word(rest)
+        self.check(side in ("before", "after"), "expected 'before' or 'after'")
+        word, rest = first_word(rest)
+        neighbor = self.entered_delivery(word)
+        innings = self.innings_of_balls[neighbor - 1]
+        self.innings_of_balls.append(innings)
+        return Missed(side, neighbor, innings, self.outcome(rest, innings))
 
     def outcome(self, text, innings):
         kind, rest = first_word(text)
