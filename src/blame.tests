@@ -177,12 +177,12 @@ fn expect_every_difference(fixture: Fixture, events: [Event], new_card: Scorecar
 }
 
 test "no figure differs without its row being listed" {
-  game = invent(each(0..200))
+  game = invent(each(0..200), may_miss: each(false, true))
   expect_every_difference(game.fixture, game.events, replay(game.fixture, game.truth).scorecard())
 }
 
 test "no figure differs without its row being listed, wherever a muddled feed stops" {
-  feed = muddle(each(0..100))
+  feed = muddle(each(0..100), may_miss: each(false, true))
   var scorer = Scorer(feed.fixture)
   for at, event in feed.events {
     scorer.apply(event)
@@ -251,7 +251,7 @@ fn feed_words(outcome: Outcome) -> Text {
 
 // The experiments' events are made here, so they don't come straight from validation.
 test "every match that the old scorer is given would pass its validation" {
-  feed = muddle(each(0..200))
+  feed = muddle(each(0..200), may_miss: each(false, true))
   _ = differences(feed.fixture, feed.events)
 
   calls = OldScorer.score.calls

@@ -1,20 +1,21 @@
 // Invents matches for tests, and enters them as a hurried operator would.
 import random
-import ./game { Amendment, Delivery, Event, Fixture, InningsIndex, Outcome, Team }
+import ./game { Amendment, Delivery, Event, Fixture, InningsIndex, Missed, Outcome, Side, Team }
 import ./old_scorer { Feed }
 import ./play { Play }
 
 pub data Invented {
   fixture: Fixture,
   truth: List<Delivery>,  // what really happened
-  events: List<Event>,    // with mistakes, each of which is amended sooner or later
+  events: List<Event>,    // with mistakes, each of which is mended sooner or later
 }
 
-pub fn invent(seed: Int) -> Invented {
+pub fn invent(seed: Int, may_miss: Bool = false) -> Invented {
   var rng = random.new(seed)
   fixture = Fixture { overs: 1 + rng.below(4), teams: [team(edit rng, "A"), team(edit rng, "B")] }
   truth = play_out(edit rng, fixture)
-  Invented { fixture, truth, events: enter_hurriedly(edit rng, fixture, truth) }
+  events = enter_hurriedly(edit rng, fixture, truth)
+  Invented { fixture, truth, events: if may_miss { miss_some(edit rng, events) } else { events } }
 }
 
 fn team(edit rng: random.Rng, name: Str) -> Team {
@@ -65,16 +66,70 @@ fn enter_hurriedly(edit rng: random.Rng, fixture: Fixture, truth: [Delivery]) ->
   events + owed.map(amendment => Event.amend(amendment))
 }
 
+// Holds some balls back, with their amendments, and enters them later as missed.
+fn miss_some(edit rng: random.Rng, events: [Event]) -> List<Event> {
+  // Each event is listed with when it arrives, and the place in the match that it's about.
+  var timed = List<(Int, Size, Event)>(), innings = List<InningsIndex>(), delays = List<Int>()
+  for at, event in events {
+    if event is :ball(delivery) {
+      is_late = innings.has(delivery.innings) and rng.chance(0.2)
+      delays.push(if is_late { rng.below(20) } else { 0 })
+      innings.push(delivery.innings)
+    }
+
+    place = if event is :amend(amendment) { amendment.number - 1 } else { delays.size - 1 }
+    timed.push((at + delays[place], place, event))
+  }
+
+  var numbers = Map<Size, Int>(), late = List<Event>()
+  for (_, place, event) in timed.sorted_by(each => each.0) {
+    if event is :amend(amendment) {
+      late.push(:amend(Amendment { ..amendment, number: number_at(numbers, place) }))
+    }
+
+    :ball(delivery) = event else continue
+    previous = numbers.keys().filter(other => other < place).max()
+    next = numbers.keys().filter(other => other > place).min()
+    late.push(match (previous, next) {
+      (_, some(later)) if innings[later] == delivery.innings and rng.chance(0.5) =>
+        :missed(Missed { side: :before, neighbor: number_at(numbers, later), delivery })
+      (some(earlier), some(_)) =>
+        :missed(Missed { side: :after, neighbor: number_at(numbers, earlier), delivery })
+      else => event
+    })
+
+    numbers[place] = numbers.size + 1
+  }
+
+  late
+}
+
+fn number_at(numbers: Map<Size, Int>, place: Size) -> Int {
+  numbers.get(place) else panic("it has been entered")
+}
+
 // A short feed that validation would accept, but that needn't make sense. Any delivery may be
 // impossible, an amendment may be wrong, and the chase may begin at any time.
-pub fn muddle(seed: Int) -> Feed {
+pub fn muddle(seed: Int, may_miss: Bool = false) -> Feed {
   var rng = random.new(seed)
   fixture = Fixture { overs: 1 + rng.below(2), teams: [team(edit rng, "A"), team(edit rng, "B")] }
 
   var events = List<Event>(), entered = List<InningsIndex>(), innings: InningsIndex = 0
   for _ in 0..30 {
     if rng.chance(0.1) { innings = 1 }
-    if not entered.is_empty() and rng.chance(0.4) {
+    if may_miss and not entered.is_empty() and rng.chance(0.3) {
+      side: Side = if rng.chance(0.5) { :before } else { :after }
+      neighbor = 1 + rng.below(entered.size)
+      theirs = entered[neighbor - 1]
+      outcome = muddled_outcome(edit rng, fixture.batting(theirs))
+      events.push(:missed(Missed {
+        side,
+        neighbor,
+        delivery: Delivery { innings: theirs, outcome },
+      }))
+
+      entered.push(theirs)
+    } else if not entered.is_empty() and rng.chance(0.4) {
       // Most amendments are to one of the last few deliveries.
       reach = if rng.chance(0.7) { min(2, entered.size) } else { entered.size }
       number = entered.size - rng.below(reach)

@@ -15,7 +15,7 @@ fn runs_in(cell: Str) -> Int {
 
 test "each printed total is the sum of the batters and extras above it, for both scorers" {
   var old_runs = 0, new_runs = 0, totals = 0, headings = 0
-  for line in shadow(muddle(each(0..200))).text.lines() {
+  for line in shadow(muddle(each(0..200), may_miss: each(false, true))).text.lines() {
     [label, theirs, ours, ..] = columns(line) else continue
     if theirs == "Old scorer" {
       headings += 1
@@ -34,7 +34,7 @@ test "each printed total is the sum of the batters and extras above it, for both
 }
 
 test "a printed row names a delivery exactly if its cells differ, and the verdict counts those" {
-  report = shadow(muddle(each(0..200)))
+  report = shadow(muddle(each(0..200), may_miss: each(false, true)))
   var differing = 0
   for line in report.text.lines() {
     cells = columns(line)
@@ -154,6 +154,7 @@ test "each figure is printed in its own scorer's column, under its own team and 
     Feed { fixture: game.fixture, events: game.events },
     Feed { fixture: game.fixture, events: cut_short },
     muddle(seed),
+    muddle(seed, may_miss: true),
   )
 
   old_card = OldScorer.score(feed.fixture, feed.events)

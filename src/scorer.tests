@@ -88,7 +88,7 @@ test "a chase that began early is mended by making its deliveries void, and ente
 
 // The old scorer shares no code with this one, and is right as long as nothing is amended.
 test "an amended match has the scorecard that the old scorer gives one entered correctly" {
-  game = invent(each(0..300))
+  game = invent(each(0..300), may_miss: each(false, true))
   var scorer = Scorer(game.fixture)
   for event in game.events { scorer.apply(event) }
 
