@@ -7,7 +7,7 @@ import ./game { Amendment, DeliveryNumber, Event, Fixture, Missed, Scorecard }
 import ./old_scorer { OldScorer }
 import ./play { replay }
 import ./rows { Row }
-import ./scorer { Scorer, as_played }
+import ./scorer { Scorer, as_played, order_of_play }
 
 pub type Cause =
   | amended(DeliveryNumber)     // the old scorer mishandled an amendment to it
@@ -41,19 +41,26 @@ pub spec fn compares(
 // A delivery is blamed for being amended or missed only if it was, and was scored, and for being
 // impossible only if the new scorer stopped there. One that was missed is always named as missed.
 spec fn is_fair(cause: Cause, scorer: Scorer, events: [Event]) -> Bool {
-  scored = scorer.numbers[..scorer.play.scored]
   match cause {
-    :amended(number) =>
-      scored.has(number) and is_amended(number, events) and not is_missed(number, events)
-    :missed(number) => scored.has(number) and is_missed(number, events)
+    :amended(number) | :missed(number) =>
+      scorer.numbers[..scorer.play.scored].has(number) and is_mistake(cause, number, events)
     :impossible(number) =>
       scorer.play.objection is not none and number == scorer.numbers[scorer.play.scored]
     :scored(_) | :before_play => true
   }
 }
 
+// The cause says what went wrong with this delivery.
+spec fn is_mistake(cause: Cause, number: Int, events: [Event]) -> Bool {
+  if is_missed(number, events) { return cause is :missed(named) and named == number }
+  cause is :amended(named) and named == number and is_amended(number, events)
+}
+
+// The events that enter a delivery, by its number.
+spec fn entries(events: [Event]) -> [Event] { events.filter(event => event is not :amend(_)) }
+
 spec fn is_missed(number: Int, events: [Event]) -> Bool {
-  events.filter(event => event is not :amend(_)).get(number - 1) is some(:missed(_))
+  entries(events).get(number - 1) is some(:missed(_))
 }
 
 spec fn is_amended(number: Int, events: [Event]) -> Bool {
@@ -63,6 +70,7 @@ spec fn is_amended(number: Int, events: [Event]) -> Bool {
 // Compares every row.
 pub fn compare(scorer: Scorer, events: [Event]) -> List<Comparison> {
   proved require scorer.deliveries == as_played(events)
+  proved require scorer.numbers == order_of_play(events)
 
   // The old card is the answer for the events as they came, and not for one of the experiments.
   claim any OldScorer.score(asked, given) returned answer {
@@ -125,8 +133,21 @@ fn run_trials(scorer: Scorer, events: [Event]) -> List<Trial> {
 
 // Has an item for each delivery, which is none if it was neither missed nor amended.
 fn mistakes_by_number(events: [Event]) -> List<Cause?> {
+  claim every at, mistake in result {
+    if mistake is some(cause) { is_mistake(cause, at + 1, events) }
+  }
+
   var mistakes = List<Cause?>()
-  for event in events {
+  for seen, event in events {
+    invariant mistakes.size == entries(events[..seen]).size
+    invariant every at, mistake in mistakes {
+      if mistake is some(cause) {
+        is_mistake(cause, at + 1, events[..seen])
+      } else {
+        not is_missed(at + 1, events[..seen])
+      }
+    }
+
     match event {
       :ball(_) => mistakes.push(none)
       :missed(_) => mistakes.push(:missed(mistakes.size + 1))

@@ -2,7 +2,7 @@
 import ./game { Event, Outcome }
 import ./old_scorer { Feed }
 import ./play { Objection }
-import ./scorer { Impossible, Scorer, as_played, order_of_play }
+import ./scorer { Impossible, Scorer, as_last_amended, as_played, holds, order_of_play }
 
 pub data Followed { scorer: Scorer, remarks: List<Text> }
 
@@ -13,7 +13,10 @@ pub fn follow(feed: Feed) -> Followed {
   claim result.scorer.numbers == order_of_play(feed.events)
 
   var scorer = Scorer(feed.fixture), remarks = List<Text>()
-  for event in feed.events {
+  for at, event in feed.events {
+    invariant scorer.numbers == order_of_play(feed.events[..at])
+    invariant holds(scorer, as_last_amended(feed.events[..at]))
+
     if correction_text(event, scorer) is some(remark) { remarks.push(remark) }
 
     (was_impossible, was_scored) = (scorer.impossible(), scorer.play.scored)

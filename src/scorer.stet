@@ -12,9 +12,14 @@ pub type Scorer {
   pub readonly numbers: List<DeliveryNumber>,  // of those deliveries
   pub readonly play: Play,
 }
+  // Each delivery has a number of its own.
   claim @numbers.size == @deliveries.size
+  claim every number in @numbers { number <= @numbers.size }
+  claim every at, number in @numbers {
+    every earlier in 0..at { @numbers[earlier] != number }
+  }
 
-  // Whatever was amended, and whenever, the match is as if it had been entered correctly.
+  // Whatever was amended or missed, and whenever, the match is as if it had been entered correctly.
   claim @play == entered_correctly(@fixture, @deliveries)
   claim accounts_for(@play, @fixture, @deliveries)
 
@@ -87,8 +92,17 @@ pub spec fn as_played(events: [Event]) -> [Delivery] {
   order_of_play(events).map(number => as_last_amended(events)[number - 1])
 }
 
+// The scorer has each of these deliveries under its number.
+pub spec fn holds(scorer: Scorer, by_number: [Delivery]) -> Bool {
+  by_number.size == scorer.numbers.size
+    and every at, number in scorer.numbers { scorer.deliveries[at] == by_number[number - 1] }
+}
+
 pub fn Scorer.apply(edit self, event: Event) {
   claim @fixture == old @fixture and @numbers == order_after(old @numbers, event)
+  claim every by_number: [Delivery] {
+    if holds(old self, by_number) { holds(self, after_event(by_number, event)) }
+  }
 
   match event {
     :ball(delivery) => @enter(delivery)
@@ -106,9 +120,25 @@ fn Scorer.enter(edit self, delivery: Delivery) {
 }
 
 fn Scorer.enter_missed(edit self, missed: Missed) {
+  spec number = (old @numbers).size + 1
+
+  // It takes the next number, and goes right beside its neighbor.
+  claim @fixture == old @fixture and @deliveries[@position(number)] == missed.delivery
+  claim @position(number) - @position(missed.neighbor)
+    == if missed.side is :before { -1 } else { 1 }
+
+  // The others keep their numbers, outcomes, innings and order.
+  claim @numbers[..@position(number)] + @numbers[@position(number) + 1..] == old @numbers
+  claim @deliveries[..@position(number)] + @deliveries[@position(number) + 1..] == old @deliveries
+
+  // It never makes a delivery that was played before it impossible.
+  claim @play.scored >= min(@position(number), old @play.scored)
+
   index = @position(missed.neighbor) + if missed.side is :after { 1 } else { 0 }
+  spec before = @deliveries
   @deliveries.insert(index, missed.delivery)
   @numbers.insert(index, @numbers.size + 1)
+  prove @deliveries[..index] == before[..index]
   @play = replay(@fixture, @deliveries)
 }
 
