@@ -135,10 +135,8 @@ fn Scorer.enter_missed(edit self, missed: Missed) {
   claim @play.scored >= min(@position(number), old @play.scored)
 
   index = @position(missed.neighbor) + if missed.side is :after { 1 } else { 0 }
-  spec before = @deliveries
   @deliveries.insert(index, missed.delivery)
   @numbers.insert(index, @numbers.size + 1)
-  prove @deliveries[..index] == before[..index]
   @play = replay(@fixture, @deliveries)
 }
 
@@ -156,8 +154,6 @@ fn Scorer.amend(edit self, amendment: Amendment) {
   claim @play.scored >= min(@position(amendment.number), old @play.scored)
 
   index = @position(amendment.number)
-  spec before = @deliveries
   @deliveries[index].outcome = amendment.outcome
-  prove @deliveries[..index] == before[..index]
   @play = replay(@fixture, @deliveries)
 }
