@@ -39,7 +39,7 @@ It exits with 0 if the scorecards agree, 1 if they differ or a delivery is still
     innings 2
     ball 4 wide 0
 
-The first team bats first. Players bat in the order listed, and bowlers take overs in turn. Deliveries are numbered from 1 through the whole match, legal or not. `ball` and `amend` take one of these outcomes, where N is from 0 to 6:
+The first team bats first. Players bat in the order listed, and bowlers take overs in turn. Deliveries are numbered from 1 as they're entered, through the whole match, legal or not. `ball`, `amend` and `missed` take one of these outcomes, where N is from 0 to 6:
 
 | Outcome | Legal | Scores |
 |-|-|-|
@@ -51,13 +51,35 @@ The first team bats first. Players bat in the order listed, and bowlers take ove
 
 An over is six legal balls. The batters swap ends when N is odd, and the strike changes after each over. An innings ends when its overs are bowled, one batter is left, or the chase passes the first total.
 
-A delivery is impossible if its innings is over, if it's in the chase and the first innings isn't over, or if it dismisses someone who isn't on strike. The new scorer names it and holds the score there. It keeps the later deliveries, and scores them once an amendment mends the match.
+A delivery is impossible if its innings is over, if it's in the chase and the first innings isn't over, or if it dismisses someone who isn't on strike. The new scorer names it and holds the score there. It keeps the later deliveries, and scores them once an amendment or a missed delivery mends the match.
+
+## A missed delivery
+
+    ball 1 runs 4
+    ball 2 runs 2
+    missed 3 after 1 runs 1
+    missed 4 before 1 wide 0
+    ball 5 runs 0
+
+These were played in the order 4, 1, 3, 2, 5. `missed N before M OUTCOME` and `missed N after M OUTCOME` take the next number, as `ball` does. The delivery belongs to M's innings, even after `innings 2`. It goes immediately before or after M, so of two entered after M, the newer comes first. M may be void, missed or unscored. A `ball` always goes last. A missed delivery can be amended like any other, and each delivery is always named by its own number.
+
+The new scorer scores in the order of play. The old one takes a missed delivery as the next ball of its innings, or drops it if that innings is over.
+
+If an amendment leaves the first innings a ball short during the chase, enter the owed ball as missed. If `innings 2` came too early, make the misplaced deliveries void, and enter them as missed. Here delivery 12 was really the last of the first innings:
+
+    ball 11 runs 0
+    innings 2
+    ball 12 runs 4
+    amend 12 void
+    missed 13 after 11 runs 4
+
+An innings with no delivery has no M to name. So if `innings 2` came before the first ball, nothing can be entered in the first innings.
 
 ## Who is responsible
 
-The old scorer is run again with one more amended delivery entered correctly each time, earliest first, and a row is blamed on those that change it. So a row names the amended delivery, and not the later ones that went to the wrong batter. Where amendments interact, which of them are named depends on that order. `delivery 9 (impossible)` means that the old scorer went on where the new one stopped. `delivery 9 (scored differently)` would mean that they disagree even with nothing amended.
+The old scorer is run again with one more amended or missed delivery entered correctly each time, earliest in the order of play first, and a row is blamed on those that change it. So a row names that delivery, and not the later ones that went to the wrong batter. Where mistakes interact, which of them are named depends on that order. `delivery 9 (missed)` was entered late, and may have been amended too. `delivery 9 (impossible)` means that the old scorer went on where the new one stopped. `delivery 9 (scored differently)` would mean that they disagree even with nothing amended or missed.
 
-The time grows with the deliveries times the amended deliveries. A 50-over match with all 600 amended takes about two seconds.
+The time grows with the deliveries times the amended and missed deliveries. A 50-over match with all 600 amended takes about two seconds, and one with 598 missed takes no longer.
 
 ## What's proved
 
@@ -68,16 +90,17 @@ These are about the Stet code in src/, for calls that return. src/laws.stet has 
 - Each delivery changes the figures as described above. Its runs go to the striker or to extras, and are charged to the bowler. The strike changes on odd runs and after an over, a wicket brings in the next batter, the bowlers take turns, and each over's total is the score as it ended.
 - The team total always equals the batters' runs plus extras, and so do the numbers as they're worded, where a batter who's shown as `-` has no runs. The bowlers' runs, balls and wickets add up to the innings' too.
 - An illegal delivery never advances the over or changes the bowler, and a legal one always counts as one ball.
-- A delivery is called impossible exactly when it's one of those described above, and the objection to it is true. Either every delivery is scored, or the first impossible one is named. An amendment never makes an earlier delivery impossible.
+- A delivery is called impossible exactly when it's one of those described above, and the objection to it is true. Either every delivery is scored, or the first impossible one in the order of play is named. An amendment never makes an earlier delivery impossible.
 - No run of a scored delivery is lost, made up or given to the other side. A batter who's out never bats again, no side gets more than its overs, and the chase has no runs or balls until the first innings is over.
 - An amendment changes only the outcome of the delivery that it names.
+- A missed delivery takes the next number, and goes immediately before or after the one that it names. It never changes the others' numbers, outcomes, innings or order, and never makes one played before it impossible. That it's in the same innings as the one that it names is only tested, since the Python decides that.
 
 **The command**
 
 - Nothing is scored unless the old scorer's validation has accepted the feed.
-- The new scorer's column is the card of the feed's deliveries, each entered once as it was last amended. The old scorer's column is its answer for the feed as it came.
+- The new scorer's column is the card of the feed's deliveries, each entered once, in the order of play, as it was last amended. The old scorer's column is its answer for the feed as it came.
 - Every row that reads differently on the two cards has a line for the table, with both cells and at least one cause. A row that agrees has no cause.
-- A cause of `delivery 9` is a delivery that was amended, and `delivery 9 (impossible)` is where the new scorer stopped. That it's the amendment which made that row differ is only tested.
+- A cause of `delivery 9` is a delivery that was amended and not missed, `delivery 9 (missed)` is one that was missed, and `delivery 9 (impossible)` is where the new scorer stopped. That it's the mistake which made that row differ is only tested.
 - Once both innings are over on a card, its result says that the side with more runs won, or that it's a tie.
 - If the new scorer stopped at an impossible delivery, the report says so, with that delivery's number.
 - The report has the table in it, and is printed whole. It's clean, which means exit code 0, exactly when no row differs and no delivery is impossible.
@@ -86,10 +109,10 @@ These are about the Stet code in src/, for calls that return. src/laws.stet has 
 
 - The wording of the rows, apart from the winner and the runs that add up to the total. That includes the margin of a win, the result of an unfinished match, and that different figures read differently.
 - Which of the rows that agree are printed, the order of the rows, and laying their lines out as a table.
-- The wording of the causes, the remarks on each amendment, why a delivery is impossible, and the last line, which counts the rows that differ.
+- The wording and order of the causes, the remarks on each amendment and missed delivery, why a delivery is impossible, and the last line, which counts the rows that differ.
 - Reading the feed, the error messages, and that `main` exits with the code that it's given.
 - That the old scorer's printed total adds up, and that the matches it's given to find the causes would pass its validation.
 
-Invented matches with late amendments are checked against what the old scorer gives when they're entered correctly. Feeds that are valid but make no sense are checked for a missed difference after every event. Each printed cell is checked against its scorer's figures, and each delivery that's blamed against what happens when it's put right.
+Invented matches with late amendments and missed deliveries are checked against what the old scorer gives when they're entered correctly. Feeds that are valid but make no sense are checked for a missed difference after every event. Each printed cell is checked against its scorer's figures, and each delivery that's blamed against what happens when it's put right.
 
 Nothing is proved about the Python in legacy/, including its validation. It runs in a sandbox with no access to your files or the network, and its answers are checked against their types at run time. So is each amendment's number, against the deliveries that have been entered.
