@@ -1,16 +1,17 @@
 # Notes
 
 ## Open questions about the spec
-None.
+- Should `--recent N` leave out an earlier "After over" row on which the scorers differ? Its ticket keeps the last N and drops "the earlier ones that pad the table", but rule 5 says that every difference is printed. For now such a row stays. So after an early mistake that changes every later total, an innings may not get shorter at all.
 
 ## Rules that must always hold
 1. The team total always equals the batters' runs plus extras.
 2. An illegal delivery never advances the over.
 3. An amended match gives exactly the scorecard of one entered correctly, or names the later delivery that has become impossible.
 4. Neither scorer is given an event that the old scorer's validation refuses.
-5. Every difference between the scorecards is printed, with a delivery that's responsible for it.
+5. Every difference between the scorecards is printed, with a delivery that's responsible for it, even with `--recent`.
 6. A match with missed and amended deliveries gives exactly the new scorecard of one entered correctly in the order of play, or names the first delivery in that order that's impossible.
 7. Entering a missed delivery never changes the others' numbers, outcomes, innings or order, and never makes one played before it impossible.
+8. `--recent` only leaves out "After over" rows, and without it none is left out. Every row that's printed reads as it does without the option, apart from its spacing, and in the same order. The title, the remarks, the closing lines and the exit code don't depend on it.
 
 ## Other rules
 - The first line that validation refuses ends the run, and no scorecard is printed.
@@ -25,6 +26,7 @@ None.
 - A new batter takes the dismissed striker's end.
 - A void entry is never impossible, and keeps its number and its innings, so it can be amended back.
 - A feed may stop at any point in the match. The chase isn't printed until either scorer has a run or a legal ball in it, or the two differ about it.
+- For `--recent N`, an innings' last N "After over" rows are counted whether they agree or differ, and include an over that only one scorer has finished.
 - The scorecards are compared as they're worded. So who was on strike when an innings ended isn't a difference.
 - If a bowler's name has the word "to" in it, a comma follows it in "On the field", so that different players never read the same.
 - Names are matched exactly, except that a run of spaces counts as one. A player's name can't have a comma.
