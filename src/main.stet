@@ -28,7 +28,7 @@ fn read_feed(named: cli.FileOrDash?) -> Text {
 }
 
 // Nothing is scored but a feed that has passed validation, just as validation returned it.
-claim before report.shadow(feed) {
+claim before report.shadow(feed, _) {
   any OldScorer.validate(_) returned valid { valid == feed }
 }
 
@@ -42,7 +42,7 @@ fn run(options: Options) -> u8 {
   }
 
   claim if succeeds {
-    any report.shadow(_) returned findings {
+    any report.shadow(_, _) returned findings {
       io.printed() == findings.text.bytes and result == if findings.is_clean { 0 } else { 1 }
     }
   }

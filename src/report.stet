@@ -3,14 +3,15 @@ import printf
 import unicode
 import ./blame { Cause, Comparison }
 import ./commentary
-import ./game { Fixture }
+import ./game { Fixture, InningsIndex }
 import ./old_scorer { Feed, OldScorer }
 import ./play { entered_correctly }
 import ./scorer { Impossible, as_played, order_of_play }
 
 pub data Report { text: Text, is_clean: Bool }
 
-pub fn shadow(feed: Feed) -> Report {
+// `recent` shortens each innings' list of over totals, and changes nothing outside the table.
+pub fn shadow(feed: Feed, recent: Size? = none) -> Report {
   spec correct = entered_correctly(feed.fixture, as_played(feed.events))
 
   // The old scorer's card for the feed is compared with the card of the feed's deliveries, each
@@ -27,7 +28,7 @@ pub fn shadow(feed: Feed) -> Report {
   // That's the table in the report, which is clean only if it has no difference and play wasn't
   // held.
   claim any blame.compare(_, _) returned compared {
-    result.text.contains(side_by_side(feed.fixture, compared))
+    result.text.contains(side_by_side(feed.fixture, shorten(compared, recent)))
   }
 
   claim any blame.compare(_, _) returned compared {
@@ -50,7 +51,7 @@ pub fn shadow(feed: Feed) -> Report {
   closing = "\n" + verdict(differing, impossible)
 
   Report {
-    text: opening + side_by_side(feed.fixture, comparisons) + closing,
+    text: opening + side_by_side(feed.fixture, shorten(comparisons, recent)) + closing,
     is_clean: differing == 0 and impossible is none,
   }
 }
@@ -67,6 +68,21 @@ fn paragraph(lines: [Text]) -> Text {
 fn title(fixture: Fixture) -> Text {
   [first, second] = fixture.teams
   "{first.name} v {second.name}, {fixture.overs.with_noun("over", "overs")} a side"
+}
+
+// Leaves out the over totals before each innings' last `recent`, except those that differ, since
+// every difference has to be printed.
+fn shorten(take comparisons: List<Comparison>, recent: Size?) -> List<Comparison> {
+  wanted = recent else return comparisons
+  overs = [count_overs(comparisons, 0), count_overs(comparisons, 1)]
+  comparisons.into_filtered(each => {
+    :figure(innings, :after_over(at)) = each.row else return true
+    at >= overs[innings] - wanted or each.old_cell != each.new_cell
+  })
+}
+
+fn count_overs(comparisons: [Comparison], innings: InningsIndex) -> Int {
+  comparisons.count(each => each.row is :figure(its, :after_over(_)) and its == innings)
 }
 
 fn side_by_side(fixture: Fixture, comparisons: [Comparison]) -> Text {

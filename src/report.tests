@@ -1,5 +1,5 @@
 import random
-import ./game { InningsIndex, Scorecard }
+import ./game { InningsIndex, Outcome, Scorecard }
 import ./helpers { amend, balls, dots, small_fixture }
 import ./invented { invent, muddle }
 
@@ -184,6 +184,59 @@ test "an over's total names exactly those deliveries whose runs it missed" {
   for over in 1..=10 {
     expected = missed.filter(number => number <= 6 * over).map(number => "delivery {number}")
     expect (named.get(("Kites", "After over {over}")) else "") == expected.join(", ")
+  }
+}
+
+fn over_totals(report: Report) -> List<List<Text>> {
+  report.text.lines().filter(line => line.starts_with("After over ")).map(columns)
+}
+
+test "an earlier over total stays if it differs, and doesn't use up a recent one" {
+  // The second amendment takes back the runs that the first added, so only over 2 differs.
+  events = balls(dots(12) + [Outcome.runs(2)] + dots(11)) + amend(7, :runs(2)) + amend(13, :runs(0))
+  feed = Feed { fixture: small_fixture(4), events }
+  differing: List<Text> = ["After over 2", "0/0", "2/0", "delivery 7"]
+  expect over_totals(shadow(feed, recent: 0)) == [differing]
+  expect over_totals(shadow(feed, recent: 1)) == [differing, ["After over 4", "2/0", "2/0"]]
+}
+
+test "an over that only one scorer has finished counts as a recent one" {
+  feed = Feed { fixture: small_fixture(4), events: balls(dots(18)) + amend(18, :void) }
+  expect over_totals(shadow(feed, recent: 2))
+    == [["After over 2", "0/0", "0/0"], ["After over 3", "0/0", "-", "delivery 18"]]
+}
+
+// Shortens a printed report, reading it from the bottom. This shares nothing with `shorten`, on
+// purpose.
+fn shortened_by_hand(text: Str, recent: Size) -> List<List<Text>> {
+  var kept = List<List<Text>>(), seen = 0
+  for line in text.lines().reversed() {
+    if line.is_empty() { seen = 0 }
+    if line.starts_with("After over ") {
+      seen += 1
+      if seen > recent and not line.contains("delivery") { continue }
+    }
+
+    kept.push(columns(line))
+  }
+
+  kept.reversed()
+}
+
+test "a shortened report is the whole one, less the earlier over totals that agree" {
+  seed = each(0..100)
+  game = invent(seed, may_miss: seed % 2 == 0)
+  feed = each(
+    Feed { fixture: game.fixture, events: game.events },
+    Feed { fixture: game.fixture, events: game.events[..game.events.size * 2 / 3] },
+    muddle(seed, may_miss: true),
+  )
+
+  whole = shadow(feed)
+  for recent in 0..=5 {
+    short = shadow(feed, recent)
+    expect short.text.lines().map(columns) == shortened_by_hand(whole.text, recent)
+    expect short.is_clean == whole.is_clean
   }
 }
 
