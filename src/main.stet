@@ -1,4 +1,4 @@
-// twice [FEED]
+// twice [--recent N] [FEED]
 //
 // Scores a match with the old Python scorer and with the new one, and prints where they differ.
 import cli
@@ -15,9 +15,23 @@ const invented_match: Str = embed "../matches/monsoon-cup.txt"
 data Options {
   // the match's events, or - for standard input (default: an invented match)
   feed: cli.FileOrDash?,
+  // keep each innings' last N "After over" rows, and any earlier ones that differ
+  recent: RowCount?,
 }
 
-Options is cli.Cli { feed as "FEED" }
+Options is cli.Cli { feed as "FEED", recent as "--recent N" }
+
+// Any whole number. One that's too large for a Size is read as the largest, which no table exceeds.
+data RowCount { rows: Size }
+
+RowCount is Shown {
+  fn text(self) -> Text { "{@rows}" }
+}
+
+RowCount is FromText {
+  misfit = "has to be a whole number, 0 or more"
+  fn read(text: Str) -> RowCount? { RowCount { rows: try text.bytes.parse_size_clamped() } }
+}
 
 type Failure { message: Text }
 
@@ -41,6 +55,8 @@ fn run(options: Options) -> u8 {
     any read_feed(named) returned read { named == options.feed and read == text }
   }
 
+  claim before report.shadow(_, recent) { recent == options.recent?.rows }
+
   claim if succeeds {
     any report.shadow(_, _) returned findings {
       io.printed() == findings.text.bytes and result == if findings.is_clean { 0 } else { 1 }
@@ -51,7 +67,7 @@ fn run(options: Options) -> u8 {
     fail Failure { message: "line {bad.line}: {bad.reason}" }
   }
 
-  findings = report.shadow(feed)
+  findings = report.shadow(feed, options.recent?.rows)
   io.write_stdout(findings.text) catch e {
     fail Failure { message: "the output is incomplete: {e}" }
   }

@@ -26,3 +26,15 @@ tr -s ' ' < out > rows
 grep -q "^A1 .* not out $balls ($((balls / 2))) not out" rows
 grep -q "^After over 1 6/0 12/0 delivery 1, delivery 2, delivery 3, delivery 4, delivery 5, delivery 6$" rows
 grep -q '^Result Match tied Match tied$' rows
+
+# Every over's total differs, so --recent can't leave any out.
+code=0
+"$PROGRAM" --recent 0 feed > short || code=$?
+test "$code" = 1
+cmp out short
+
+# Entered correctly, the match has no difference, and each innings keeps its last two totals.
+sed -e '/^amend /d' -e 's/runs .$/runs 2/' feed > correct
+"$PROGRAM" correct --recent 2 > short
+kept=$(awk '/^After over / { printf "%s ", $3 }' short)
+test "$kept" = "$((overs - 1)) $overs $((overs - 1)) $overs "
