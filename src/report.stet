@@ -73,6 +73,17 @@ fn title(fixture: Fixture) -> Text {
 // Leaves out the over totals before each innings' last `recent`, except those that differ, since
 // every difference has to be printed.
 fn shorten(take comparisons: List<Comparison>, recent: Size?) -> List<Comparison> {
+  spec whole = old comparisons
+  claim if recent is none { result == whole }
+
+  // The rows that stay are unchanged, and in the same order.
+  claim result == whole.filter(each => result.has(each))
+
+  // Nothing is lost but an over's total on which the scorers agree.
+  claim every each in whole {
+    result.has(each) or (each.row is :figure(_, :after_over(_)) and each.old_cell == each.new_cell)
+  }
+
   wanted = recent else return comparisons
   overs = [count_overs(comparisons, 0), count_overs(comparisons, 1)]
   comparisons.into_filtered(each => {
