@@ -5,6 +5,7 @@ Shadows an older Python cricket scorer. The old scorer patches an amended delive
     stet build                          # needs Python 3.11 or later, and a C compiler
     tmp/main                            # scores the invented match that's built in
     tmp/main matches/monsoon-cup.txt    # scores a feed, or standard input for -
+    tmp/main --recent 1                 # shortens the list of over totals
 
 Here are a few of the lines that it prints:
 
@@ -19,7 +20,15 @@ Here are a few of the lines that it prints:
     Pranav bowling   0 for 13 (0.5)                   0 for 15 (1.0)                   delivery 8
     After over 2     25/0                             28/0                             delivery 8
 
-It exits with 0 if the scorecards agree, 1 if they differ or a delivery is still impossible, and 2 if the feed is refused or can't be read, or the output can't be written. If the Python crashes, it exits with 101.
+It exits with 0 if the scorecards agree, 1 if they differ or a delivery is still impossible, and 2 if an option is wrong, the feed is refused or can't be read, or the output can't be written. If the Python crashes, it exits with 101.
+
+## Fewer over totals
+
+    twice --recent N [FEED]
+
+Each innings keeps its last N "After over" rows, and leaves out the earlier ones on which the scorers agree. An earlier one that differs stays, because every difference is printed. N is a whole number, and may be 0. The option may come before or after FEED.
+
+The rows keep their over numbers, and nothing marks a gap. The columns may get narrower, but the rest of the report and the exit code don't change.
 
 ## The feed
 
@@ -100,19 +109,21 @@ These are about the Stet code in src/, for calls that return. src/laws.stet has 
 - Nothing is scored unless the old scorer's validation has accepted the feed.
 - The new scorer's column is the card of the feed's deliveries, each entered once, in the order of play, as it was last amended. The old scorer's column is its answer for the feed as it came.
 - Every row that reads differently on the two cards has a line for the table, with both cells and at least one cause. A row that agrees has no cause.
+- `--recent` leaves out nothing but "After over" rows that agree, and without it none is left out. The rows that stay keep their cells, causes and order. That it keeps the last N, and leaves out the earlier ones that agree, is only tested.
 - A cause of `delivery 9` is a delivery that was amended and not missed, `delivery 9 (missed)` is one that was missed, and `delivery 9 (impossible)` is where the new scorer stopped. That it's the mistake which made that row differ is only tested.
 - Once both innings are over on a card, its result says that the side with more runs won, or that it's a tie.
 - If the new scorer stopped at an impossible delivery, the report says so, with that delivery's number.
-- The report has the table in it, and is printed whole. It's clean, which means exit code 0, exactly when no row differs and no delivery is impossible.
+- The report has the table in it, and is printed whole. It's clean, which means exit code 0, exactly when no row differs and no delivery is impossible, with or without `--recent`.
 
 ## What's only tested
 
 - The wording of the rows, apart from the winner and the runs that add up to the total. That includes the margin of a win, the result of an unfinished match, and that different figures read differently.
 - Which of the rows that agree are printed, the order of the rows, and laying their lines out as a table.
 - The wording and order of the causes, the remarks on each amendment and missed delivery, why a delivery is impossible, and the last line, which counts the rows that differ.
-- Reading the feed, the error messages, and that `main` exits with the code that it's given.
+- That `--recent` leaves the title, the remarks and the closing lines as they are.
+- Reading the options and the feed, the error messages, and that `main` exits with the code that it's given.
 - That the old scorer's printed total adds up, and that the matches it's given to find the causes would pass its validation.
 
-Invented matches with late amendments and missed deliveries are checked against what the old scorer gives when they're entered correctly. Feeds that are valid but make no sense are checked for a missed difference after every event. Each printed cell is checked against its scorer's figures, and each delivery that's blamed against what happens when it's put right.
+Invented matches with late amendments and missed deliveries are checked against what the old scorer gives when they're entered correctly. Feeds that are valid but make no sense are checked for a missed difference after every event. Each printed cell is checked against its scorer's figures, and each delivery that's blamed against what happens when it's put right. Reports with `--recent` are checked line by line against the whole report.
 
 Nothing is proved about the Python in legacy/, including its validation. It runs in a sandbox with no access to your files or the network, and its answers are checked against their types at run time. So is each amendment's number, against the deliveries that have been entered.
