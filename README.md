@@ -92,38 +92,42 @@ The time grows with the deliveries times the amended and missed deliveries. A 50
 
 ## What's proved
 
-These are about the Stet code in src/, for calls that return. src/laws.stet has the rules of the game that the scorer is proved to follow.
+The proofs cover the Stet code in src/, and src/laws.stet has the rules of the game that they use. They say what's true of a report when there is one. That a good feed always gets a report, and not an error or a crash, is only tested.
 
 **The new scorer**
 
 - Each delivery changes the figures as described above. Its runs go to the striker or to extras, and are charged to the bowler. The strike changes on odd runs and after an over, a wicket brings in the next batter, the bowlers take turns, and each over's total is the score as it ended.
-- The team total always equals the batters' runs plus extras, and so do the numbers as they're worded, where a batter who's shown as `-` has no runs. The bowlers' runs, balls and wickets add up to the innings' too.
+- The team total always equals the batters' runs plus extras. That holds for the numbers in the cells too, counting `-` as no runs. The bowlers' runs, balls and wickets add up to the innings' figures.
 - An illegal delivery never advances the over or changes the bowler, and a legal one always counts as one ball.
-- A delivery is called impossible exactly when it's one of those described above, and the objection to it is true. Either every delivery is scored, or the first impossible one in the order of play is named. An amendment never makes an earlier delivery impossible.
+- A delivery is called impossible exactly when it's one of those described above, and for a true reason. Either every delivery is scored, or the first impossible one in the order of play is named. An amendment never makes an earlier delivery impossible.
 - No run of a scored delivery is lost, made up or given to the other side. A batter who's out never bats again, no side gets more than its overs, and the chase has no runs or balls until the first innings is over.
-- An amendment changes only the outcome of the delivery that it names.
+- An amendment replaces the outcome of the delivery that it names, and no other delivery's.
 - A missed delivery takes the next number, and goes immediately before or after the one that it names. It never changes the others' numbers, outcomes, innings or order, and never makes one played before it impossible. That it's in the same innings as the one that it names is only tested, since the Python decides that.
 
 **The command**
 
+The proofs follow each row as far as its cells. Printing those as a table is only tested, so it isn't proved that every row appears, beside the right name and under the right heading.
+
 - Nothing is scored unless the old scorer's validation has accepted the feed.
-- The new scorer's column is the card of the feed's deliveries, each entered once, in the order of play, as it was last amended. The old scorer's column is its answer for the feed as it came.
-- Every row that reads differently on the two cards has a line for the table, with both cells and at least one cause. A row that agrees has no cause.
+- The new scorecard is exactly that of the match entered correctly: each delivery once, in the order of play, as it was last amended. It's compared with the old scorer's card for the feed as it came.
+- Every row that reads differently on the two cards is found, and is given both its cells and at least one cause. A row that agrees has no cause.
+- A delivery is blamed as amended, missed or impossible only if it was. One that was both missed and amended counts as missed. That every difference names a delivery, and that it's the one responsible, is only tested.
 - `--recent` leaves out nothing but "After over" rows that agree, and without it none is left out. The rows that stay keep their cells, causes and order. That it keeps the last N, and leaves out the earlier ones that agree, is only tested.
-- A cause of `delivery 9` is a delivery that was amended and not missed, `delivery 9 (missed)` is one that was missed, and `delivery 9 (impossible)` is where the new scorer stopped. That it's the mistake which made that row differ is only tested.
 - Once both innings are over on a card, its result says that the side with more runs won, or that it's a tie.
 - If the new scorer stopped at an impossible delivery, the report says so, with that delivery's number.
-- The report has the table in it, and is printed whole. It's clean, which means exit code 0, exactly when no row differs and no delivery is impossible, with or without `--recent`.
+- Unless there's an error, the whole report is printed. The exit code is then 0 if no row differs and no delivery is impossible, and otherwise 1, with or without `--recent`. The last step, in which `main` passes that code on, is only tested.
 
 ## What's only tested
 
-- The wording of the rows, apart from the winner and the runs that add up to the total. That includes the margin of a win, the result of an unfinished match, and that different figures read differently.
-- Which of the rows that agree are printed, the order of the rows, and laying their lines out as a table.
-- The wording and order of the causes, the remarks on each amendment and missed delivery, why a delivery is impossible, and the last line, which counts the rows that differ.
+Besides the gaps named above:
+
+- That each cell shows the right figures from its card, and that different figures read differently. That includes the margin of a win, and the result of an unfinished match.
+- Which of the rows that agree are printed, and the order of the rows.
+- The wording and order of the causes, the remarks on each amendment and missed delivery, the words that say why a delivery is impossible, and the last line, which counts the rows that differ.
 - That `--recent` leaves the title, the remarks and the closing lines as they are.
-- Reading the options and the feed, the error messages, and that `main` exits with the code that it's given.
+- Reading the options and the feed, and the error messages.
 - That the old scorer's printed total adds up, and that the matches it's given to find the causes would pass its validation.
 
 Invented matches with late amendments and missed deliveries are checked against what the old scorer gives when they're entered correctly. Feeds that are valid but make no sense are checked for a missed difference after every event. Each printed cell is checked against its scorer's figures, and each delivery that's blamed against what happens when it's put right. Reports with `--recent` are checked line by line against the whole report.
 
-Nothing is proved about the Python in legacy/, including its validation. It runs in a sandbox with no access to your files or the network, and its answers are checked against their types at run time. So is each amendment's number, against the deliveries that have been entered.
+Nothing is proved about the Python in legacy/, including its validation. It runs in a sandbox with no access to your files or the network. On every run, the command checks that the Python's answers have the right types, and that each amendment names a delivery that has been entered.
