@@ -556,3 +556,15 @@ test "a row that --recent leaves out doesn't widen a column" with scenarios {
       .contains("\nSana bowling  0 for 0")
   })
 }
+
+test "a comment at the end of a line is refused, and adds no batter" with scenarios {
+  with_tool(() => {
+    heading = small_heading
+      .replace("overs 2", "overs 1")
+      .replace("Pia, Rani, Sana", "Pia, Rani, Sana # keeper, captain")
+      .replace("bowlers Sana, Rani", "bowlers Pia, Rani")
+    events = scoring(1, 6, [(1, 4)]) + "innings 2\nball 7 runs 6\n"
+    stderr = "twice: line 6: a comment needs a line of its own\n"
+    expect run_command("-", input: heading + events) == CommandResult { exit_code: 2, stderr }
+  })
+}
