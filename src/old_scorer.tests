@@ -130,3 +130,47 @@ test "the old scorer takes a missed delivery as the next ball of its innings, or
   expect OldScorer.score(fixture, balls(dots(6), dots(1)) + late + amend(8, :runs(3)))
     == OldScorer.score(fixture, balls(dots(6), dots(1)))
 }
+
+const sample_events = """
+  ball 1 runs 1
+
+    # A comment.
+  ball 2 out Bela
+  amend 1 out Asha
+  missed 3 before 1 out Charu
+  innings 2
+  ball 4 void
+  """
+
+// A feed with every kind of line.
+const sample_lines: List<Text> = (small_heading + sample_events).lines().map(line => "{line}")
+
+fn sample_with(at: Size, line: Str) -> Text {
+  var lines = copy sample_lines
+  lines[at] = line
+  lines.join("\n")
+}
+
+type Reading = accepted(Feed) | refused(line: Int, reason: Text)
+
+fn reading(text: Str) -> Reading {
+  feed = OldScorer.validate(text) catch e { return :refused(e.line, e.reason) }
+  :accepted(feed)
+}
+
+test "wherever a comment starts, it's either ignored whole or refused on its line" {
+  comment = each("#", "# keeper, captain", " # see replay #2", "\t#,#", "#\u{fe0f}\u{20e3}")
+  for at, line in sample_lines {
+    for cut in 0..=line.size {
+      (before, after) = (line[..cut], line[cut..])
+      is_comment = before.is_blank() or before.trim().starts_with("#")
+      expected: Reading = if is_comment {
+        reading(sample_with(at, ""))
+      } else {
+        :refused(at + 1, "a comment needs a line of its own")
+      }
+
+      expect reading(sample_with(at, before + comment + after)) == expected
+    }
+  }
+}
