@@ -12,6 +12,7 @@
 6. A match with missed and amended deliveries gives exactly the new scorecard of one entered correctly in the order of play, or names the first delivery in that order that's impossible.
 7. Entering a missed delivery never changes the others' numbers, outcomes, innings or order, and never makes one played before it impossible.
 8. `--recent` only leaves out "After over" rows, and without it none is left out. Every row that's printed reads as it does without the option, apart from its spacing, and in the same order. The title, the remarks, the closing lines and the exit code don't depend on it.
+9. In a feed that's accepted, no comment becomes part of a name.
 
 ## Other rules
 - The first line that validation refuses ends the run, and no scorecard is printed.

@@ -62,6 +62,10 @@ An over is six legal balls. The batters swap ends when N is odd, and the strike 
 
 A delivery is impossible if its innings is over, if it's in the chase and the first innings isn't over, or if it dismisses someone who isn't on strike. The new scorer names it and holds the score there. It keeps the later deliveries, and scores them once an amendment or a missed delivery mends the match.
 
+## Comments, line ends and names
+
+A comment is a line whose first text is `#`, and it may have more of them. Any other line that has a `#` is refused, with "a comment needs a line of its own". So no name can have one.
+
 ## A missed delivery
 
     ball 1 runs 4

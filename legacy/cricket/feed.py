@@ -48,6 +48,7 @@ class Reader:
         for self.line, line in enumerate(text.removesuffix("\n").split("\n"), start=1):
             statement = " ".join(line.split())
             if statement and not statement.startswith("#"):
+                self.check("#" not in statement, "a comment needs a line of its own")
                 yield first_word(statement)
 
     def check(self, condition, reason):
