@@ -568,3 +568,39 @@ test "a comment at the end of a line is refused, and adds no batter" with scenar
     expect run_command("-", input: heading + events) == CommandResult { exit_code: 2, stderr }
   })
 }
+
+test "an amendment behind a lone carriage return is refused, and not lost" with scenarios {
+  with_tool(() => {
+    stderr = "twice: line 9: a stray line break is inside this line\n"
+    expect run_events("ball 1 runs 1\n# really four\ramend 1 runs 4\n", overs: 1)
+      == CommandResult { exit_code: 2, stderr }
+  })
+}
+
+test "carriage returns at the end of a line are harmless, even in a comment" with scenarios {
+  with_tool(() => {
+    heading = small_heading.replace("overs 2", "overs 1").replace("\n", "\r\n")
+    events = "ball 1 runs 1\r\n  # really four, see replay #2\r\r\n\r\namend 1 runs 4\r\n"
+    stdout = """
+      Kites v Owls, 1 over a side
+
+      Delivery 1 is amended from 1 run to 4 runs.
+
+      Kites         Old scorer               New scorer               Responsible
+      Asha          4 (1) not out            4 (1) not out
+      Bela          0 (0) not out            0 (0) not out
+      Charu         -                        -
+      Extras        0                        0
+      Total         4/0 (0.1)                4/0 (0.1)
+      Sana bowling  0 for 4 (0.1)            0 for 4 (0.1)
+      Rani bowling  0 for 0 (0.0)            0 for 0 (0.0)
+      On the field  Sana to Bela, with Asha  Sana to Asha, with Bela  delivery 1
+
+      Result        Kites batting            Kites batting
+
+      The scorecards differ in 1 row.
+
+      """
+    expect run_command("-", input: heading + events) == CommandResult { exit_code: 1, stdout }
+  })
+}
