@@ -174,3 +174,72 @@ test "wherever a comment starts, it's either ignored whole or refused on its lin
     }
   }
 }
+
+// Unicode's line breaks, apart from the line feed.
+const other_breaks: List<Text> = ["\r", "\u{b}", "\u{c}", "\u{85}", "\u{2028}", "\u{2029}"]
+const stray_break = "a stray line break is inside this line"
+
+test "a line break is refused between any text on a line, and ignored at either end" {
+  gap = each("", " ", "\t\u{a0}\u{3000}", "\r")
+  line_break = gap + each(other_breaks) + gap
+  for at, line in sample_lines {
+    for cut in 0..=line.size {
+      (before, after) = (line[..cut], line[cut..])
+      expected: Reading = if before.is_blank() or after.is_blank() {
+        reading(sample_with(at, line))
+      } else {
+        :refused(at + 1, stray_break)
+      }
+
+      expect reading(sample_with(at, before + line_break + after)) == expected
+    }
+  }
+}
+
+// Every event is an amendment to delivery 1, so that these make sense in any order.
+table FeedPiece       | text: Str {
+  comment             | "# really four"
+  amendment           | "amend 1 runs 4"
+  space               | " "
+  line_feed           | "\n"
+  carriage_return     | "\r"
+  vertical_tab        | "\u{b}"
+  form_feed           | "\u{c}"
+  next_line           | "\u{85}"
+  line_separator      | "\u{2028}"
+  paragraph_separator | "\u{2029}"
+}
+
+test "an accepted feed has all the events that it shows, whatever ends its lines" {
+  var endings: List<Text> = [""]
+  for _ in 0..4 {
+    endings = endings.flat_map(start => FeedPiece.all.map(each => start + each.text))
+  }
+
+  for ending in endings {
+    text = small_heading + "ball 1 runs 1\n" + ending
+    :accepted(feed) = reading(text) else continue
+
+    var as_shown = copy text
+    for line_break in other_breaks { as_shown = as_shown.replace(line_break, "\n") }
+    expect reading(as_shown) == :accepted(feed)
+  }
+}
+
+test "the first refused line is named, and in it a stray break comes first, and then a #" {
+  (events, expected) = each(
+    ("ball 9 # late\rvoid", "8: {stray_break}"),
+    ("ball 9\rvoid # late", "8: {stray_break}"),
+    ("ball 9 void # late", "8: a comment needs a line of its own"),
+    ("ball 9 void\n# late\rvoid\nball 1 void # late", "8: expected delivery 1, not 9"),
+    ("ball 1 void # late\n# late\rvoid", "8: a comment needs a line of its own"),
+    ("\r\u{2028}\n\u{c}# late\r\r\n# late\rvoid\nball 9 void", "10: {stray_break}"),
+  )
+
+  expect refusal(small_heading + events) == expected
+}
+
+test "a byte-order mark isn't text before a comment or a line break" {
+  expect reading("\u{feff}" + each("# late\n", "\r# late\n", "\r") + small_heading)
+    == reading(small_heading)
+}
