@@ -12,10 +12,10 @@
 6. A match with missed and amended deliveries gives exactly the new scorecard of one entered correctly in the order of play, or names the first delivery in that order that's impossible.
 7. Entering a missed delivery never changes the others' numbers, outcomes, innings or order, and never makes one played before it impossible.
 8. `--recent` only leaves out "After over" rows, and without it none is left out. Every row that's printed reads as it does without the option, apart from its spacing, and in the same order. The title, the remarks, the closing lines and the exit code don't depend on it.
-9. In a feed that's accepted, no comment becomes part of a name.
+9. In a feed that's accepted, no comment becomes part of a name, and no event is hidden behind a line break in a comment.
 
 ## Other rules
-- The first line that validation refuses ends the run, and no scorecard is printed.
+- White space in a feed is what Unicode calls white space, and U+001C to U+001F. A byte-order mark at the start of the feed isn't text either.
 - Validation checks `missed N before M OUTCOME` from left to right, and gives the first fault. M has to have been entered already, so it can't be N.
 - An amendment or a missed delivery stands even if it makes a delivery impossible, or is impossible itself.
 - A delivery that's moved into another over goes to that over's bowler, so a bowler never makes one impossible.

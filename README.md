@@ -66,6 +66,10 @@ A delivery is impossible if its innings is over, if it's in the chase and the fi
 
 A comment is a line whose first text is `#`, and it may have more of them. Any other line that has a `#` is refused, with "a comment needs a line of its own". So no name can have one.
 
+Lines are ended and counted by line feeds. A line, even a comment, is refused if it has a carriage return, vertical tab, form feed, U+0085, U+2028 or U+2029 with text somewhere before it and somewhere after it. The message is "a stray line break is inside this line". White space isn't text, so CRLF feeds work.
+
+The first refused line is named on standard error, nothing is printed on standard output, and the exit code is 2. Within a line, a stray break is reported first, then a `#`, and then any other fault.
+
 ## A missed delivery
 
     ball 1 runs 4

@@ -7,6 +7,9 @@ from collections import namedtuple
 
 MAX_RUNS = 6
 
+# Only a line feed ends a line, but an editor may show what follows one of these as a new one.
+OTHER_LINE_BREAK = re.compile("[\r\v\f\x85\u2028\u2029]")
+
 Team = namedtuple("Team", "name players bowlers")
 Match = namedtuple("Match", "overs teams events")
 
@@ -46,6 +49,7 @@ class Reader:
 
     def each_statement(self, text):
         for self.line, line in enumerate(text.removesuffix("\n").split("\n"), start=1):
+            self.check(not OTHER_LINE_BREAK.search(line.strip()), "a stray line break is inside this line")
             statement = " ".join(line.split())
             if statement and not statement.startswith("#"):
                 self.check("#" not in statement, "a comment needs a line of its own")
