@@ -604,3 +604,60 @@ test "carriage returns at the end of a line are harmless, even in a comment" wit
     expect run_command("-", input: heading + events) == CommandResult { exit_code: 1, stdout }
   })
 }
+
+// These look the same, and Unicode calls them canonically equivalent.
+const zoya = "\u{95b}\u{94b}\u{92f}\u{93e}"
+const zoya_decomposed = "\u{91c}\u{93c}\u{94b}\u{92f}\u{93e}"
+
+test "a player may be spelled another way, and is reported as she's listed" with scenarios {
+  with_tool(() => {
+    heading = small_heading
+      .replace("overs 2", "overs 1")
+      .replace("players Asha", "players {zoya}")
+      .replace("bowlers Charu", "bowlers {zoya_decomposed}")
+    events = """
+      ball 1 runs 2
+      amend 1 out {zoya_decomposed}
+      ball 2 out Charu
+      innings 2
+      ball 3 runs 1
+      """
+    stdout = """
+      Kites v Owls, 1 over a side
+
+      Delivery 1 is amended from 2 runs to {zoya} out.
+
+      Kites         Old scorer             New scorer             Responsible
+      {zoya}          0 (2) b Sana           0 (1) b Sana           delivery 1
+      Bela          0 (0) not out          0 (0) not out
+      Charu         0 (0) not out          0 (1) b Sana           delivery 1
+      Extras        0                      0
+      Total         0/2 (0.2)              0/2 (0.2)
+      Sana bowling  2 for 0 (0.2)          2 for 0 (0.2)
+      Rani bowling  0 for 0 (0.0)          0 for 0 (0.0)
+
+      Owls          Old scorer             New scorer             Responsible
+      Pia           1 (1) not out          1 (1) not out
+      Rani          0 (0) not out          0 (0) not out
+      Sana          -                      -
+      Extras        0                      0
+      Total         1/0 (0.1)              1/0 (0.1)
+      {zoya} bowling  0 for 1 (0.1)          0 for 1 (0.1)
+      Bela bowling  0 for 0 (0.0)          0 for 0 (0.0)
+
+      Result        Owls won by 2 wickets  Owls won by 2 wickets
+
+      The scorecards differ in 2 rows.
+
+      """
+    expect run_command("-", input: heading + events) == CommandResult { exit_code: 1, stdout }
+  })
+}
+
+test "two spellings of one name can't both be listed" with scenarios {
+  with_tool(() => {
+    heading = small_heading.replace("Asha, Bela, Charu", "{zoya}, Bela, Charu, {zoya_decomposed}")
+    expect run_command("-", input: heading + "ball 1 runs 1\n")
+      == CommandResult { exit_code: 2, stderr: "twice: line 3: a name is listed twice\n" }
+  })
+}
