@@ -13,6 +13,7 @@
 7. Entering a missed delivery never changes the others' numbers, outcomes, innings or order, and never makes one played before it impossible.
 8. `--recent` only leaves out "After over" rows, and without it none is left out. Every row that's printed reads as it does without the option, apart from its spacing, and in the same order. The title, the remarks, the closing lines and the exit code don't depend on it.
 9. In a feed that's accepted, no comment becomes part of a name, and no event is hidden behind a line break in a comment.
+10. Writing a player's name in an equivalent spelling, anywhere but in `players`, never changes the report or the exit code.
 
 ## Other rules
 - White space in a feed is what Unicode calls white space, and U+001C to U+001F. A byte-order mark at the start of the feed isn't text either.
@@ -30,5 +31,6 @@
 - For `--recent N`, an innings' last N "After over" rows are counted whether they agree or differ, and include an over that only one scorer has finished.
 - The scorecards are compared as they're worded. So who was on strike when an innings ended isn't a difference.
 - If a bowler's name has the word "to" in it, a comma follows it in "On the field", so that different players never read the same.
-- Names are matched exactly, except that a run of spaces counts as one. A player's name can't have a comma.
+- In a name, a run of white space counts as one space. A player's name can't have a comma.
+- A name that's refused is quoted as its own line spells it. If both teams list one name, each keeps its own spelling.
 - The old scorer's faults are kept on purpose: it only patches amendments, silently drops a delivery after its innings is over, and never finds one impossible.

@@ -68,6 +68,8 @@ A comment is a line whose first text is `#`, and it may have more of them. Any o
 
 Lines are ended and counted by line feeds. A line, even a comment, is refused if it has a carriage return, vertical tab, form feed, U+0085, U+2028 or U+2029 with text somewhere before it and somewhere after it. The message is "a stray line break is inside this line". White space isn't text, so CRLF feeds work.
 
+Spellings of a player's name that Unicode calls canonically equivalent are one name: in `players`, in `bowlers`, and after `out` in any event. The report always spells it as the `players` line does. Two such spellings in one list get "a name is listed twice". Nothing looser matches, so case, accents and joiners still count.
+
 The first refused line is named on standard error, nothing is printed on standard output, and the exit code is 2. Within a line, a stray break is reported first, then a `#`, and then any other fault.
 
 ## A missed delivery

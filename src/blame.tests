@@ -258,7 +258,7 @@ test "every match that the old scorer is given would pass its validation" {
   expect not calls.is_empty()
   for call in calls {
     (fixture, events) = (call.args.fixture, call.args.events)
-    expect OldScorer.validate(feed_text(fixture, events)) == Feed { fixture, events }
+    expect old_scorer.validate(feed_text(fixture, events)) == Feed { fixture, events }
   }
 }
 
@@ -274,7 +274,9 @@ test "a muddled feed's differences all come from amendments or its impossible de
 type GenerousScorer { head_start: Int = 0 }
 
 GenerousScorer is OldScorer {
-  fn validate(self, _text: Str) -> Feed { fail BadFeed { line: 1, reason: "it only scores" } }
+  fn validate(self, _text: Str, _decompositions: Map<Text, Text>) -> Feed {
+    fail BadFeed { line: 1, reason: "it only scores" }
+  }
 
   fn score(self, fixture: Fixture, events: [Event]) -> Scorecard {
     var scorer = Scorer(fixture)

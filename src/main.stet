@@ -43,7 +43,7 @@ fn read_feed(named: cli.FileOrDash?) -> Text {
 
 // Nothing is scored but a feed that has passed validation, just as validation returned it.
 claim before report.shadow(feed, _) {
-  any OldScorer.validate(_) returned valid { valid == feed }
+  any OldScorer.validate(_, _) returned valid { valid == feed }
 }
 
 claim never uses OldScorer.score except [report.shadow]
@@ -51,7 +51,7 @@ claim never uses commentary.follow except [report.shadow]
 
 fn run(options: Options) -> u8 {
   // All that's printed is the report on the named feed, and only a clean report exits with 0.
-  claim before OldScorer.validate(text) {
+  claim before OldScorer.validate(text, _) {
     any read_feed(named) returned read { named == options.feed and read == text }
   }
 
@@ -63,7 +63,7 @@ fn run(options: Options) -> u8 {
     }
   }
 
-  feed = OldScorer.validate(read_feed(options.feed)) catch BadFeed(bad) {
+  feed = old_scorer.validate(read_feed(options.feed)) catch BadFeed(bad) {
     fail Failure { message: "line {bad.line}: {bad.reason}" }
   }
 

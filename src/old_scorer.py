@@ -1,4 +1,6 @@
 """The Python side of old_scorer.stet. It only converts values, and the scorer is in legacy/."""
+import re
+
 from cricket import feed
 from cricket.scorer import Scorer
 from stet import (
@@ -7,9 +9,13 @@ from stet import (
 )
 
 
-def validate(text):
+def validate(text, decompositions):
+    # A name's only white space is plain spaces, so each of these runs is among the decompositions.
+    def name_key(name):
+        return re.sub(r"[^\x00-\x7f]+", lambda run: decompositions[run[0]], name)
+
     try:
-        match = feed.read_match(text)
+        match = feed.read_match(text, name_key)
     except feed.FeedError as error:
         raise BadFeed(error.line, error.reason) from error
 

@@ -3,7 +3,7 @@ import ./game { Outcome, Score }
 import ./helpers { amend, balls, dots, missed, small_fixture, small_heading }
 
 test "a feed is read as its fixture and its events" {
-  feed = OldScorer.validate(
+  feed = validate(
     small_heading + """
       ball 1 runs 6
       ball 2 wide 0
@@ -25,7 +25,7 @@ test "a feed is read as its fixture and its events" {
 }
 
 test "a missed delivery is in its neighbor's innings, and takes the next number" {
-  feed = OldScorer.validate(
+  feed = validate(
     small_heading + """
       ball 1 void
       innings 2
@@ -46,11 +46,11 @@ test "a missed delivery is in its neighbor's innings, and takes the next number"
 
 test "a feed may have a byte-order mark, CR LF, tabs and names in any script" {
   text = "\u{feff}" + small_heading.replace("Asha", "आशा  राव") + "ball\t1  out आशा राव\n"
-  expect OldScorer.validate(text.replace("\n", "\r\n")).events == balls([:out("आशा राव")])
+  expect validate(text.replace("\n", "\r\n")).events == balls([:out("आशा राव")])
 }
 
 fn refusal(text: Str) -> Text {
-  _ = OldScorer.validate(text) catch e { return "{e.line}: {e.reason}" }
+  _ = validate(text) catch e { return "{e.line}: {e.reason}" }
   "accepted"
 }
 
@@ -155,7 +155,7 @@ fn sample_with(at: Size, line: Str) -> Text {
 type Reading = accepted(Feed) | refused(line: Int, reason: Text)
 
 fn reading(text: Str) -> Reading {
-  feed = OldScorer.validate(text) catch e { return :refused(e.line, e.reason) }
+  feed = validate(text) catch e { return :refused(e.line, e.reason) }
   :accepted(feed)
 }
 
@@ -286,9 +286,9 @@ test "a name is read as `players` spells it, in every equivalent spelling and ev
     ]
 
     for listed in spellings {
-      feed = OldScorer.validate(naming(listed, listed))
+      feed = validate(naming(listed, listed))
       expect feed.fixture.teams.all(team => team.players == listed and team.bowlers == listed)
-      for mentions in spellings { expect OldScorer.validate(naming(listed, mentions)) == feed }
+      for mentions in spellings { expect validate(naming(listed, mentions)) == feed }
     }
   }
 }
@@ -304,8 +304,7 @@ test "equivalent spellings can't both be listed, as players or as bowlers" {
 test "each team keeps its own spelling of a name that both have" {
   heading = small_heading.replace("Asha", "Zo\u{eb}").replace("Pia", "Zoe\u{308}")
   events = "ball 1 out Zoe\u{308}\ninnings 2\nball 2 out Zo\u{eb}\n"
-  expect OldScorer.validate(heading + events).events
-    == balls([:out("Zo\u{eb}")], [:out("Zoe\u{308}")])
+  expect validate(heading + events).events == balls([:out("Zo\u{eb}")], [:out("Zoe\u{308}")])
 }
 
 test "names that are only alike are different players" {
@@ -320,9 +319,20 @@ test "names that are only alike are different players" {
     ("a\u{301}\u{308}", "a\u{308}\u{301}"),                      // marks whose order counts
   )
 
-  expect OldScorer.validate(naming([name, other], [other, name])).fixture.teams[0].bowlers
-    == [other, name]
+  expect validate(naming([name, other], [other, name])).fixture.teams[0].bowlers == [other, name]
   expect refusal(naming([name, "Bela"], [other, "Bela"])) == "4: {other} doesn't play for Kites"
   expect refusal(small_heading.replace("Asha", name) + "ball 1 out {other}")
     == "8: {other} doesn't play for Kites"
+}
+
+// Stet and Python each cut a name at its spaces, and have to agree on what those are.
+test "any white space may come between the words of a respelled name" {
+  for code in 0..=0x3000 {
+    c = Char.of(u32(code)) else continue
+    is_space = c.is_space() or 0x1c <= code <= 0x1f
+    if not is_space or c == '\n' or other_breaks.has("{c}") { continue }
+    heading = small_heading.replace("Asha", "{c}Zo\u{eb}{c}\u{c9}lan{c}")
+    expect validate(heading + "ball 1 out{c}Zoe\u{308}{c}{c}E\u{301}lan{c}").events
+      == balls([:out("Zo\u{eb} \u{c9}lan")])
+  }
 }

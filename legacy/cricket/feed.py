@@ -3,6 +3,7 @@
 Validation never looks at the score, so it can't tell whether a delivery was possible.
 """
 import re
+import unicodedata
 from collections import namedtuple
 
 MAX_RUNS = 6
@@ -29,9 +30,16 @@ class FeedError(Exception):
         self.reason = reason
 
 
-def read_match(text):
-    """Returns the Match, or raises FeedError for the first line that's wrong."""
-    return Reader(text).match()
+def decomposed(name):
+    return unicodedata.normalize("NFD", name)
+
+
+def read_match(text, name_key=decomposed):
+    """Returns the Match, or raises FeedError for the first line that's wrong.
+
+    Spellings with the same name_key(spelling) are one player's name.
+    """
+    return Reader(text, name_key).match()
 
 
 def first_word(text):
@@ -40,10 +48,12 @@ def first_word(text):
 
 
 class Reader:
-    def __init__(self, text):
+    def __init__(self, text, name_key):
+        self.name_key = name_key
         self.line = 0
         self.statements = self.each_statement(text.removeprefix("\ufeff"))
         self.teams = []
+        self.rosters = []  # For each team, its players' names by their keys.
         self.innings = 0
         self.innings_of_balls = []
 
@@ -93,17 +103,23 @@ class Reader:
     def names(self, heading):
         names = [name.strip() for name in self.heading(heading).split(",")]
         self.check(all(names), "a name is empty")
-        self.check(len(set(names)) == len(names), "a name is listed twice")
+        self.check(len(set(map(self.name_key, names))) == len(names), "a name is listed twice")
         self.check(len(names) >= 2, f"a team needs at least two {heading}")
         return names
 
     def team(self):
         name = self.heading("team")
         players = self.names("players")
-        bowlers = self.names("bowlers")
-        for bowler in bowlers:
-            self.check(bowler in players, f"{bowler} doesn't play for {name}")
+        roster = {self.name_key(player): player for player in players}
+        self.rosters.append(roster)
+        bowlers = [self.player(bowler, roster, name) for bowler in self.names("bowlers")]
         return Team(name, players, bowlers)
+
+    def player(self, spelling, roster, team_name):
+        """Returns the name as the team's `players` line spells it."""
+        listed = roster.get(self.name_key(spelling))
+        self.check(listed, f"{spelling} doesn't play for {team_name}")
+        return listed
 
     def next_delivery(self, word):
         expected = len(self.innings_of_balls) + 1
@@ -146,8 +162,7 @@ class Reader:
         if kind == "out":
             team = self.teams[innings]
             self.check(rest, "expected the name of the batter who's out")
-            self.check(rest in team.players, f"{rest} doesn't play for {team.name}")
-            return Outcome(kind, batter=rest)
+            return Outcome(kind, batter=self.player(rest, self.rosters[innings], team.name))
 
         self.check(kind in ("runs", "wide", "noball"), "expected 'runs', 'wide', 'noball', 'out' or 'void'")
         runs = self.number(rest, "the number of runs")
