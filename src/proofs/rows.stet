@@ -46,3 +46,14 @@ spec fn names_winner(cell: [u8], fixture: Fixture, scorecard: Scorecard) -> Bool
   winner = if first.total > second.total { fixture.teams[0] } else { fixture.teams[1] }
   cell.starts_with(winner.name.bytes + " won by ".bytes)
 }
+
+// The result is one of those that have no margin, or else its margin is a number of 1 or more.
+spec fn has_no_margin_below_one(cell: [u8], fixture: Fixture) -> Bool {
+  cell == "Match tied".bytes or any team in fixture.teams {
+    won_by = team.name.bytes + " won by ".bytes
+    cell == team.name.bytes + " batting".bytes
+      or cell.starts_with(team.name.bytes + " need ".bytes)
+      or cell == team.name.bytes + " won with no wickets left".bytes
+      or (cell.starts_with(won_by) and cell.get(won_by.size) is some('1'..='9'))
+  }
+}
