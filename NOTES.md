@@ -14,6 +14,7 @@
 8. `--recent` only leaves out "After over" rows, and without it none is left out. Every row that's printed reads as it does without the option, apart from its spacing, and in the same order. The title, the remarks, the closing lines and the exit code don't depend on it.
 9. In a feed that's accepted, no comment becomes part of a name, and no event is hidden behind a line break in a comment.
 10. Writing a player's name in an equivalent spelling, anywhere but in `players`, never changes the report or the exit code.
+11. A margin of victory is never less than 1, in either column.
 
 ## Other rules
 - White space in a feed is what Unicode calls white space, and U+001C to U+001F. A byte-order mark at the start of the feed isn't text either.

@@ -60,6 +60,8 @@ The first team bats first. Players bat in the order listed, and bowlers take ove
 
 An over is six legal balls. The batters swap ends when N is odd, and the strike changes after each over. An innings ends when its overs are bowled, one batter is left, or the chase passes the first total.
 
+A margin of victory is never less than 1. The old scorer's patches can leave a side past its target and all out, and its result then reads "Owls won with no wickets left".
+
 A delivery is impossible if its innings is over, if it's in the chase and the first innings isn't over, or if it dismisses someone who isn't on strike. The new scorer names it and holds the score there. It keeps the later deliveries, and scores them once an amendment or a missed delivery mends the match.
 
 ## Comments, line ends and names

@@ -137,6 +137,8 @@ fn expected_result(fixture: Fixture, scorecard: Scorecard) -> Text {
     "{setters} batting"
   } else if can_bat_on(fixture, scorecard, 1) {
     "{chasers} need {needed.with_noun("run")}"
+  } else if needed <= 0 and second.batters.size - second.wickets < 2 {
+    "{chasers} won with no wickets left"
   } else if needed <= 0 {
     "{chasers} won by {(second.batters.size - 1 - second.wickets).with_noun("wicket")}"
   } else if needed == 1 {

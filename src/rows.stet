@@ -177,6 +177,9 @@ fn result_text(fixture: Fixture, scorecard: Scorecard) -> Text {
   lead = first.total - second.total
   if lead < 0 {
     wickets_left = chasers.players.size - 1 - second.wickets
+
+    // The old scorer's patches can leave the winners all out, or worse.
+    if wickets_left < 1 { return "{chasers.name} won with no wickets left" }
     "{chasers.name} won by {wickets_left.with_noun("wicket", "wickets")}"
   } else if not is_over(fixture, scorecard, 1) {
     "{chasers.name} need {(lead + 1).with_noun("run", "runs")}"

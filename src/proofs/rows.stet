@@ -44,6 +44,10 @@ spec fn names_winner(cell: [u8], fixture: Fixture, scorecard: Scorecard) -> Bool
   [first, second] = scorecard.innings
   if first.total == second.total { return cell == "Match tied".bytes }
   winner = if first.total > second.total { fixture.teams[0] } else { fixture.teams[1] }
+  if second.total > first.total and second.wickets + 1 >= winner.players.size {
+    return cell == winner.name.bytes + " won with no wickets left".bytes
+  }
+
   cell.starts_with(winner.name.bytes + " won by ".bytes)
 }
 
