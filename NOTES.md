@@ -1,8 +1,5 @@
 # Notes
 
-## Open questions about the spec
-- Should `--recent N` leave out an earlier "After over" row on which the scorers differ? Its ticket keeps the last N and drops "the earlier ones that pad the table", but rule 5 says that every difference is printed. For now such a row stays. So after an early mistake that changes every later total, an innings may not get shorter at all.
-
 ## Rules that must always hold
 1. The team total always equals the batters' runs plus extras.
 2. An illegal delivery never advances the over.
@@ -22,7 +19,7 @@
 - An amendment or a missed delivery stands even if it makes a delivery impossible, or is impossible itself.
 - A delivery that's moved into another over goes to that over's bowler, so a bowler never makes one impossible.
 - An amendment or a missed delivery that changes which delivery is impossible, or why, is followed by an indented remark. It says "has become impossible" if that delivery was being scored just before the event, and otherwise "is impossible".
-- Blame has no search for a smallest set. Mistakes that cancel out aren't named, unless one between them changes the row too. One whose effect is hidden by a later mistake isn't named, so entering just the named deliveries correctly doesn't always make the row agree.
+- Blame has no search for a smallest set. Mistakes that cancel out aren't named, unless one between them changes the row too. One whose effect is hidden by a later mistake isn't named.
 - In finding the causes, a `missed` event is about N and not M. So it's kept if N was scored, even if M wasn't.
 - A no-ball counts as a ball faced, and a wide doesn't. Both are charged to the bowler in full.
 - All of a winning delivery's runs count.
@@ -30,7 +27,7 @@
 - A void entry is never impossible, and keeps its number and its innings, so it can be amended back.
 - A feed may stop at any point in the match. The chase isn't printed until either scorer has a run or a legal ball in it, or the two differ about it.
 - For `--recent N`, an innings' last N "After over" rows are counted whether they agree or differ, and include an over that only one scorer has finished.
-- The scorecards are compared as they're worded. So who was on strike when an innings ended isn't a difference.
+- The scorecards are compared as they're worded. So who was on strike when an innings ended isn't a difference, and a delivery isn't blamed for a result that reads "with no wickets left" with it or without it.
 - If a bowler's name has the word "to" in it, a comma follows it in "On the field", so that different players never read the same.
 - In a name, a run of white space counts as one space. A player's name can't have a comma.
 - A name that's refused is quoted as its own line spells it. If both teams list one name, each keeps its own spelling.

@@ -72,7 +72,7 @@ Lines are ended and counted by line feeds. A line, even a comment, is refused if
 
 Spellings of a player's name that Unicode calls canonically equivalent are one name: in `players`, in `bowlers`, and after `out` in any event. The report always spells it as the `players` line does. Two such spellings in one list get "a name is listed twice". Nothing looser matches, so case, accents and joiners still count.
 
-The first refused line is named on standard error, nothing is printed on standard output, and the exit code is 2. Within a line, a stray break is reported first, then a `#`, and then any other fault.
+The first refused line is named on standard error, nothing is printed on standard output, and the exit code is 2. Within a line, a stray break is reported first, then a `#`, and then any other fault. No amendment can mend a refused line, so a misspelled name is mended by editing the feed.
 
 ## A missed delivery
 
@@ -94,11 +94,11 @@ If an amendment leaves the first innings a ball short during the chase, enter th
     amend 12 void
     missed 13 after 11 runs 4
 
-An innings with no delivery has no M to name. So if `innings 2` came before the first ball, nothing can be entered in the first innings.
+An innings with no delivery has no M to name. So if `innings 2` came before the first ball, nothing can be entered in the first innings, and it's mended by editing the feed.
 
 ## Who is responsible
 
-The old scorer is run again with one more amended or missed delivery entered correctly each time, earliest in the order of play first, and a row is blamed on those that change it. So a row names that delivery, and not the later ones that went to the wrong batter. Where mistakes interact, which of them are named depends on that order. `delivery 9 (missed)` was entered late, and may have been amended too. `delivery 9 (impossible)` means that the old scorer went on where the new one stopped. `delivery 9 (scored differently)` would mean that they disagree even with nothing amended or missed.
+The old scorer is run again with one more amended or missed delivery entered correctly each time, earliest in the order of play first, and a row is blamed on those that change it. So a row names that delivery, and not the later ones that went to the wrong batter. Where mistakes interact, which of them are named depends on that order, and entering just the named deliveries correctly may not make a row agree. `delivery 9 (missed)` was entered late, and may have been amended too. `delivery 9 (impossible)` means that the old scorer went on where the new one stopped. `delivery 9 (scored differently)` would mean that they disagree even with nothing amended or missed.
 
 The time grows with the deliveries times the amended and missed deliveries. A 50-over match with all 600 amended takes about two seconds, and one with 598 missed takes no longer.
 
@@ -126,6 +126,7 @@ The proofs follow each row as far as its cells. Printing those as a table is onl
 - A delivery is blamed as amended, missed or impossible only if it was. One that was both missed and amended counts as missed. That every difference names a delivery, and that it's the one responsible, is only tested.
 - `--recent` leaves out nothing but "After over" rows that agree, and without it none is left out. The rows that stay keep their cells, causes and order. That it keeps the last N, and leaves out the earlier ones that agree, is only tested.
 - Once both innings are over on a card, its result says that the side with more runs won, or that it's a tie.
+- A result's margin is never less than 1, on either card. Once both innings are over, it says "won with no wickets left" just when the chase has won and the margin would be 0 or less.
 - If the new scorer stopped at an impossible delivery, the report says so, with that delivery's number.
 - Unless there's an error, the whole report is printed. The exit code is then 0 if no row differs and no delivery is impossible, and otherwise 1, with or without `--recent`. The last step, in which `main` passes that code on, is only tested.
 
@@ -133,11 +134,12 @@ The proofs follow each row as far as its cells. Printing those as a table is onl
 
 Besides the gaps named above:
 
-- That each cell shows the right figures from its card, and that different figures read differently. That includes the margin of a win, and the result of an unfinished match.
+- That each cell shows the right figures from its card, and that different figures read differently. That includes the exact margin of a win, and the result of an unfinished match.
 - Which of the rows that agree are printed, and the order of the rows.
 - The wording and order of the causes, the remarks on each amendment and missed delivery, the words that say why a delivery is impossible, and the last line, which counts the rows that differ.
 - That `--recent` leaves the title, the remarks and the closing lines as they are.
 - Reading the options and the feed, and the error messages.
+- That no comment becomes part of a name or hides an event, and that equivalent spellings are one name. Comments and line breaks are tried at every place in every kind of line. Every character that has another spelling is tried wherever a name can go, except that only some Hangul syllables are.
 - That the old scorer's printed total adds up, and that the matches it's given to find the causes would pass its validation.
 
 Invented matches with late amendments and missed deliveries are checked against what the old scorer gives when they're entered correctly. Feeds that are valid but make no sense are checked for a missed difference after every event. Each printed cell is checked against its scorer's figures, and each delivery that's blamed against what happens when it's put right. Reports with `--recent` are checked line by line against the whole report.

@@ -36,3 +36,7 @@ The five above are still open. These two don't break a written rule either, and 
 
 6. **A comment at the end of a `players` line can add a batter and change the result, with no warning.** Give the Owls `players Pia, Rani, Sana # keeper, captain` and `bowlers Pia, Rani`. They get four batters, the last two being "Sana # keeper" and "captain". After a four, five dot balls, `innings 2` and a six, both columns say "Owls won by 3 wickets" where it should be 2, and the command exits with 0. README.md shows a comment, but doesn't say that it needs a line of its own. Should a `#` in a name be refused?
 7. **One misspelled name stops every later scorecard, and no amendment can mend it** (NOTES.md says that the first refused line ends the run). `ball 1 out Ahsa` and then `amend 1 out Asha` prints only "line 8: Ahsa doesn't play for Kites", and exits with 2, so the feed has to be edited. The same goes for a wicket in the chase that's entered before `innings 2`. It also goes for a name that looks right: if ज़ोया is listed with U+095B and given out with U+091C U+093C, she "doesn't play for Kites". Should a later amendment be able to mend such a line, and should those two spellings match?
+
+## The owner's answers
+
+All seven are settled, and README.md has the rules. The lines in 4 and 6 are refused, the result in 5 is reworded, and the two spellings in 7 match. The rest stay as they were.

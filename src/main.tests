@@ -512,6 +512,36 @@ test "--recent keeps the other kinds of row that differ" with scenarios {
   })
 }
 
+test "--recent keeps an earlier over total that differs" with scenarios {
+  with_tool(() => {
+    events = scoring(1, 24, [(1, 4), (8, 2), (16, 6)]) + "amend 8 runs 4\n"
+    stdout = """
+      Kites v Owls, 4 overs a side
+
+      Delivery 8 is amended from 2 runs to 4 runs.
+
+      Kites         Old scorer         New scorer         Responsible
+      Asha          10 (12) not out    10 (12) not out
+      Bela          4 (12) not out     4 (12) not out
+      Charu         -                  -
+      Extras        0                  0
+      Total         14/0 (4.0)         14/0 (4.0)
+      Sana bowling  0 for 10 (2.0)     0 for 10 (2.0)
+      Rani bowling  0 for 4 (2.0)      0 for 4 (2.0)
+      After over 2  6/0                8/0                delivery 8
+      After over 3  12/0               14/0               delivery 8
+      After over 4  12/0               14/0               delivery 8
+
+      Result        Owls need 15 runs  Owls need 15 runs
+
+      The scorecards differ in 3 rows.
+
+      """
+    expect run_events(events, overs: 4, args: "--recent 1 -")
+      == CommandResult { exit_code: 1, stdout }
+  })
+}
+
 test "--recent is refused without a whole number" with scenarios {
   args = each(
     "--recent two -",
@@ -746,5 +776,17 @@ test "the old column doesn't have a side winning by 0 wickets" with scenarios {
       """
     expect run_amended_chase(9, "amend 7 out Pia\namend 8 out Sana\n")
       == CommandResult { exit_code: 1, stdout }
+  })
+}
+
+test "a delivery isn't blamed for a result that reads the same without it" with scenarios {
+  with_tool(() => {
+    // The old scorer drops the four. It has the Owls on 1/3, or on 1/2 without delivery 11.
+    first = scoring(1, 7, [(7, 4)]) + "amend 1 void\n"
+    amendments = "amend 8 runs 1\namend 9 out Rani\namend 10 out Sana\namend 11 out Pia\n"
+    result = run_events(first + "innings 2\n" + scoring(8, 11, []) + amendments, overs: 1)
+    lines = result.stdout.lines().map(line => line.words().list().join(" "))
+    expect lines.has("Total 1/3 (0.4) 1/2 (0.3) delivery 11 (impossible)")
+    expect lines.has("Result Owls won with no wickets left Kites won by 3 runs delivery 1")
   })
 }
