@@ -33,14 +33,16 @@ pub fn missed(
   [:missed(Missed { side, neighbor, delivery: Delivery { innings, outcome } })]
 }
 
-// The start of a feed for `small_fixture(2)`. Its events begin on line 8.
-pub const small_heading = """
-  overs 2
-  team Kites
-  players Asha, Bela, Charu
-  bowlers Charu, Bela
-  team Owls
-  players Pia, Rani, Sana
-  bowlers Sana, Rani
-
+// The start of a feed for `small_fixture`. Its events begin on line 8.
+pub fn small_heading(overs: Overs) -> Text {
   """
+    overs {overs}
+    team Kites
+    players Asha, Bela, Charu
+    bowlers Charu, Bela
+    team Owls
+    players Pia, Rani, Sana
+    bowlers Sana, Rani
+
+    """
+}

@@ -1,12 +1,7 @@
 // These tests run the real main, and the real Python, on a simulated machine.
 import server/scenarios { CommandResult, run_command }
+import ./command { run_events, scoring, squeezed_lines, with_tool }
 import ./helpers { small_heading }
-
-fn with_tool(scene: fn()) { scenarios.run(main, autostart: false, scene) }
-
-fn run_events(events: Str, overs: Int = 2, args: Str = "-") -> CommandResult {
-  run_command(args, input: small_heading.replace("overs 2", "overs {overs}") + events)
-}
 
 test "differing scorecards are printed with the delivery responsible" with scenarios {
   with_tool(() => {
@@ -70,7 +65,7 @@ test "a feed that can't be read, or that Python refuses, isn't scored" with scen
 
 test "a name can't send control characters to the terminal" with scenarios {
   with_tool(() => {
-    feed = (small_heading + "ball 1 void\namend 1 out Asha\n").replace("sha", "\u{1b}[2J")
+    feed = (small_heading(2) + "ball 1 void\namend 1 out Asha\n").replace("sha", "\u{1b}[2J")
     printed = run_command("-", input: feed).stdout
     expect printed.contains("[2J") and not printed.contains("\u{1b}")
 
@@ -88,7 +83,7 @@ test "with no feed, both scorers are given the invented match" with scenarios {
     expect result.exit_code == 1 and result.stderr == ""
 
     // The new scorer's figures here were worked out by hand.
-    lines = result.stdout.lines().map(line => line.words().list().join(" "))
+    lines = squeezed_lines(result.stdout)
     expect lines.has("Arjun 22 (9) not out 27 (10) not out delivery 2, delivery 8")
     expect lines.has("Pranav bowling 0 for 13 (0.5) 0 for 15 (1.0) delivery 8")
     expect lines.has("After over 2 25/0 28/0 delivery 8")
@@ -320,17 +315,6 @@ test "a feed with a missed delivery is refused for a wrong batter or number" wit
     expect run_events(events, overs: 1)
       == CommandResult { exit_code: 2, stderr: "twice: {reason}\n" }
   })
-}
-
-// Enters the balls from `first` to `last`. Each is a dot, unless `runs` has its number and runs.
-fn scoring(first: Int, last: Int, runs: [(Int, Int)]) -> Text {
-  by_number = Map.of_pairs(runs)
-  var events = ""
-  for number in first..=last {
-    events.add("ball {number} runs {by_number.get(number) else 0}\n")
-  }
-
-  events
 }
 
 test "--recent keeps the last over totals, and an unfinished over doesn't count" with scenarios {
@@ -569,7 +553,7 @@ test "--recent shortens the invented match, and still prints its 7 differences" 
     result = run_command("--recent 1")
     expect result.exit_code == 1 and result.stderr == ""
 
-    lines = result.stdout.lines().map(line => line.words().list().join(" "))
+    lines = squeezed_lines(result.stdout)
     expect lines.filter(line => line.starts_with("After over "))
       == ["After over 2 25/0 28/0 delivery 8", "After over 3 42/1 42/1", "After over 3 43/2 43/2"]
     expect lines.count(line => line.contains(" delivery ") and not line.ends_with(".")) == 7
@@ -589,8 +573,7 @@ test "a row that --recent leaves out doesn't widen a column" with scenarios {
 
 test "a comment at the end of a line is refused, and adds no batter" with scenarios {
   with_tool(() => {
-    heading = small_heading
-      .replace("overs 2", "overs 1")
+    heading = small_heading(1)
       .replace("Pia, Rani, Sana", "Pia, Rani, Sana # keeper, captain")
       .replace("bowlers Sana, Rani", "bowlers Pia, Rani")
     events = scoring(1, 6, [(1, 4)]) + "innings 2\nball 7 runs 6\n"
@@ -609,7 +592,7 @@ test "an amendment behind a lone carriage return is refused, and not lost" with 
 
 test "carriage returns at the end of a line are harmless, even in a comment" with scenarios {
   with_tool(() => {
-    heading = small_heading.replace("overs 2", "overs 1").replace("\n", "\r\n")
+    heading = small_heading(1).replace("\n", "\r\n")
     events = "ball 1 runs 1\r\n  # really four, see replay #2\r\r\n\r\namend 1 runs 4\r\n"
     stdout = """
       Kites v Owls, 1 over a side
@@ -641,8 +624,7 @@ const zoya_decomposed = "\u{91c}\u{93c}\u{94b}\u{92f}\u{93e}"
 
 test "a player may be spelled another way, and is reported as she's listed" with scenarios {
   with_tool(() => {
-    heading = small_heading
-      .replace("overs 2", "overs 1")
+    heading = small_heading(1)
       .replace("players Asha", "players {zoya}")
       .replace("bowlers Charu", "bowlers {zoya_decomposed}")
     events = """
@@ -686,7 +668,8 @@ test "a player may be spelled another way, and is reported as she's listed" with
 
 test "two spellings of one name can't both be listed" with scenarios {
   with_tool(() => {
-    heading = small_heading.replace("Asha, Bela, Charu", "{zoya}, Bela, Charu, {zoya_decomposed}")
+    heading =
+      small_heading(2).replace("Asha, Bela, Charu", "{zoya}, Bela, Charu, {zoya_decomposed}")
     expect run_command("-", input: heading + "ball 1 runs 1\n")
       == CommandResult { exit_code: 2, stderr: "twice: line 3: a name is listed twice\n" }
   })
@@ -785,7 +768,7 @@ test "a delivery isn't blamed for a result that reads the same without it" with 
     first = scoring(1, 7, [(7, 4)]) + "amend 1 void\n"
     amendments = "amend 8 runs 1\namend 9 out Rani\namend 10 out Sana\namend 11 out Pia\n"
     result = run_events(first + "innings 2\n" + scoring(8, 11, []) + amendments, overs: 1)
-    lines = result.stdout.lines().map(line => line.words().list().join(" "))
+    lines = squeezed_lines(result.stdout)
     expect lines.has("Total 1/3 (0.4) 1/2 (0.3) delivery 11 (impossible)")
     expect lines.has("Result Owls won with no wickets left Kites won by 3 runs delivery 1")
   })

@@ -4,7 +4,7 @@ import ./helpers { amend, balls, dots, missed, small_fixture, small_heading }
 
 test "a feed is read as its fixture and its events" {
   feed = validate(
-    small_heading + """
+    small_heading(2) + """
       ball 1 runs 6
       ball 2 wide 0
 
@@ -26,7 +26,7 @@ test "a feed is read as its fixture and its events" {
 
 test "a missed delivery is in its neighbor's innings, and takes the next number" {
   feed = validate(
-    small_heading + """
+    small_heading(2) + """
       ball 1 void
       innings 2
       missed 2 after 1 out Asha
@@ -45,7 +45,7 @@ test "a missed delivery is in its neighbor's innings, and takes the next number"
 }
 
 test "a feed may have a byte-order mark, CR LF, tabs and names in any script" {
-  text = "\u{feff}" + small_heading.replace("Asha", "आशा  राव") + "ball\t1  out आशा राव\n"
+  text = "\u{feff}" + small_heading(2).replace("Asha", "आशा  राव") + "ball\t1  out आशा राव\n"
   expect validate(text.replace("\n", "\r\n")).events == balls([:out("आशा राव")])
 }
 
@@ -85,7 +85,7 @@ test "a bad event is refused, with its line" {
     ),
   )
 
-  expect refusal(small_heading + events) == expected
+  expect refusal(small_heading(2) + events) == expected
 }
 
 test "a bad heading is refused, with its line" {
@@ -102,7 +102,7 @@ test "a bad heading is refused, with its line" {
     ("bowlers Sana, Rani\n", "", "6: the feed ends where 'bowlers' was expected"),
   )
 
-  expect refusal(small_heading.replace(from, to)) == expected
+  expect refusal(small_heading(2).replace(from, to)) == expected
 }
 
 test "an empty feed is refused" {
@@ -144,7 +144,7 @@ const sample_events = """
   """
 
 // A feed with every kind of line.
-const sample_lines: List<Text> = (small_heading + sample_events).lines().map(line => "{line}")
+const sample_lines: List<Text> = (small_heading(2) + sample_events).lines().map(line => "{line}")
 
 fn sample_with(at: Size, line: Str) -> Text {
   var lines = copy sample_lines
@@ -218,7 +218,7 @@ test "an accepted feed has all the events that it shows, whatever ends its lines
   }
 
   for ending in endings {
-    text = small_heading + "ball 1 runs 1\n" + ending
+    text = small_heading(2) + "ball 1 runs 1\n" + ending
     :accepted(feed) = reading(text) else continue
 
     var as_shown = copy text
@@ -237,12 +237,12 @@ test "the first refused line is named, and in it a stray break comes first, and 
     ("\r\u{2028}\n\u{c}# late\r\r\n# late\rvoid\nball 9 void", "10: {stray_break}"),
   )
 
-  expect refusal(small_heading + events) == expected
+  expect refusal(small_heading(2) + events) == expected
 }
 
 test "a byte-order mark isn't text before a comment or a line break" {
-  expect reading("\u{feff}" + each("# late\n", "\r# late\n", "\r") + small_heading)
-    == reading(small_heading)
+  expect reading("\u{feff}" + each("# late\n", "\r# late\n", "\r") + small_heading(2))
+    == reading(small_heading(2))
 }
 
 // A feed that lists `players` for both teams, and has `mentions` wherever else a name can go.
@@ -302,7 +302,7 @@ test "equivalent spellings can't both be listed, as players or as bowlers" {
 }
 
 test "each team keeps its own spelling of a name that both have" {
-  heading = small_heading.replace("Asha", "Zo\u{eb}").replace("Pia", "Zoe\u{308}")
+  heading = small_heading(2).replace("Asha", "Zo\u{eb}").replace("Pia", "Zoe\u{308}")
   events = "ball 1 out Zoe\u{308}\ninnings 2\nball 2 out Zo\u{eb}\n"
   expect validate(heading + events).events == balls([:out("Zo\u{eb}")], [:out("Zoe\u{308}")])
 }
@@ -321,7 +321,7 @@ test "names that are only alike are different players" {
 
   expect validate(naming([name, other], [other, name])).fixture.teams[0].bowlers == [other, name]
   expect refusal(naming([name, "Bela"], [other, "Bela"])) == "4: {other} doesn't play for Kites"
-  expect refusal(small_heading.replace("Asha", name) + "ball 1 out {other}")
+  expect refusal(small_heading(2).replace("Asha", name) + "ball 1 out {other}")
     == "8: {other} doesn't play for Kites"
 }
 
@@ -331,7 +331,7 @@ test "any white space may come between the words of a respelled name" {
     c = Char.of(u32(code)) else continue
     is_space = c.is_space() or 0x1c <= code <= 0x1f
     if not is_space or c == '\n' or other_breaks.has("{c}") { continue }
-    heading = small_heading.replace("Asha", "{c}Zo\u{eb}{c}\u{c9}lan{c}")
+    heading = small_heading(2).replace("Asha", "{c}Zo\u{eb}{c}\u{c9}lan{c}")
     expect validate(heading + "ball 1 out{c}Zoe\u{308}{c}{c}E\u{301}lan{c}").events
       == balls([:out("Zo\u{eb} \u{c9}lan")])
   }
