@@ -1,8 +1,8 @@
 // Helps tests to run the real main, and the real Python, on a simulated machine.
 import server/scenarios { CommandResult, run_command }
-import ./game { Overs }
-import ./helpers { small_heading }
-import ./main
+import ../game { Overs }
+import ../helpers { small_heading }
+import ../main
 
 pub fn with_tool(scene: fn()) { scenarios.run(main.main, autostart: false, scene) }
 
