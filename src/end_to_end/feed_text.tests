@@ -1,4 +1,4 @@
-// A feed's comments, line ends and spellings.
+// A feed's comments, line ends and names.
 import server/scenarios { CommandResult, run_command }
 import ../helpers { small_heading }
 import ./command { run_events, scoring, with_tool }
@@ -104,5 +104,44 @@ test "two spellings of one name can't both be listed" with scenarios {
       small_heading(2).replace("Asha, Bela, Charu", "{zoya}, Bela, Charu, {zoya_decomposed}")
     expect run_command("-", input: heading + "ball 1 runs 1\n")
       == CommandResult { exit_code: 2, stderr: "twice: line 3: a name is listed twice\n" }
+  })
+}
+
+test "two spellings are one name even in Kirat Rai, which Python 3.11 doesn't know" with scenarios {
+  with_tool(() => {
+    players = "\u{16d43}\u{16d68}, Bela, Charu, \u{16d43}\u{16d67}\u{16d67}"
+    heading = small_heading(1).replace("Asha, Bela, Charu", players)
+    expect run_command("-", input: heading + "ball 1 runs 1\n")
+      == CommandResult { exit_code: 2, stderr: "twice: line 3: a name is listed twice\n" }
+  })
+}
+
+test "a comma follows a bowler who has 'to' in their name" with scenarios {
+  with_tool(() => {
+    heading = small_heading(1)
+      .replace("Pia, Rani, Sana", "Pia, Anh to Minh, Sana")
+      .replace("bowlers Sana, Rani", "bowlers Anh to Minh, Sana")
+    events = "ball 1 runs 2\namend 1 noball 1\n"
+    stdout = """
+      Kites v Owls, 1 over a side
+
+      Delivery 1 is amended from 2 runs to a no-ball + 1.
+
+      Kites                Old scorer                       New scorer                       Responsible
+      Asha                 1 (1) not out                    1 (1) not out
+      Bela                 0 (0) not out                    0 (0) not out
+      Charu                -                                -
+      Extras               1                                1
+      Total                2/0 (0.0)                        2/0 (0.0)
+      Anh to Minh bowling  0 for 2 (0.0)                    0 for 2 (0.0)
+      Sana bowling         0 for 0 (0.0)                    0 for 0 (0.0)
+      On the field         Anh to Minh, to Asha, with Bela  Anh to Minh, to Bela, with Asha  delivery 1
+
+      Result               Kites batting                    Kites batting
+
+      The scorecards differ in 1 row.
+
+      """
+    expect run_command("-", input: heading + events) == CommandResult { exit_code: 1, stdout }
   })
 }

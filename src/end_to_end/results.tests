@@ -1,6 +1,43 @@
 // The result of a match, and its margin.
-import server/scenarios { CommandResult }
+import server/scenarios { CommandResult, run_command }
+import ../helpers { small_heading }
 import ./command { run_events, scoring, squeezed_lines, with_tool }
+
+test "a match in a file is won by runs, which include a no-ball and a wide" with scenarios {
+  with_tool(() => {
+    first = "ball 1 noball 3\nball 2 wide 1\n" + scoring(3, 8, [(3, 4)])
+    chase = "innings 2\nball 9 runs 2\nball 10 out Pia\nball 11 out Sana\n"
+    stdout = """
+      Kites v Owls, 1 over a side
+
+      Kites          Old scorer           New scorer           Responsible
+      Asha           7 (7) not out        7 (7) not out
+      Bela           0 (0) not out        0 (0) not out
+      Charu          -                    -
+      Extras         3                    3
+      Total          10/0 (1.0)           10/0 (1.0)
+      Sana bowling   0 for 10 (1.0)       0 for 10 (1.0)
+      Rani bowling   0 for 0 (0.0)        0 for 0 (0.0)
+      After over 1   10/0                 10/0
+
+      Owls           Old scorer           New scorer           Responsible
+      Pia            2 (2) b Charu        2 (2) b Charu
+      Rani           0 (0) not out        0 (0) not out
+      Sana           0 (1) b Charu        0 (1) b Charu
+      Extras         0                    0
+      Total          2/2 (0.3)            2/2 (0.3)
+      Charu bowling  2 for 2 (0.3)        2 for 2 (0.3)
+      Bela bowling   0 for 0 (0.0)        0 for 0 (0.0)
+
+      Result         Kites won by 8 runs  Kites won by 8 runs
+
+      The scorecards agree.
+
+      """
+    scenarios.write_file("match.txt", small_heading(1) + first + chase)
+    expect run_command("match.txt") == CommandResult { exit_code: 0, stdout }
+  })
+}
 
 // The Owls pass a total of 0 with their last ball, and then lose wickets to amendments.
 fn run_amended_chase(last: Int, amendments: Str) -> CommandResult {
