@@ -132,7 +132,7 @@ test "a row changes when a delivery that it names is put right, and agrees after
 
 test "a feed that's cut short is still explained by its amendments and its impossible delivery" {
   game = invent(each(0..200))
-  for difference in differences(game.fixture, game.events[..game.events.size * 2 / 3]) {
+  for difference in differences(game.fixture, game.cut_short()) {
     expect difference.causes.all(cause => cause is :amended(_) | :impossible(_))
   }
 }

@@ -18,6 +18,21 @@ pub fn invent(seed: Int, may_miss: Bool = false) -> Invented {
   Invented { fixture, truth, events: if may_miss { miss_some(edit rng, events) } else { events } }
 }
 
+// The match's first events, so that some of its mistakes may not be mended yet.
+pub fn Invented.cut_short(self) -> [Event] { @events[..@events.size * 2 / 3] }
+
+// Runs the test on every kind of feed for each of this many seeds: a whole match, one that's cut
+// short and a muddle, each with and without missed deliveries.
+pub fn each_feed(seeds: Size) -> Feed {
+  (seed, may_miss) = (each(0..seeds), each(false, true))
+  game = invent(seed, may_miss)
+  each(
+    Feed { fixture: game.fixture, events: game.events },
+    Feed { fixture: game.fixture, events: game.cut_short() },
+    muddle(seed, may_miss),
+  )
+}
+
 fn team(edit rng: random.Rng, name: Str) -> Team {
   players = List.filled_by(2 + rng.below(5), position => "{name}{position + 1}")
   Team { name, players, bowlers: players.last_items(2 + rng.below(2)) }

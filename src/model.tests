@@ -3,7 +3,7 @@
 import ./blame { Cause }
 import ./commentary
 import ./game { Amendment, Delivery, Event, Fixture, Scorecard }
-import ./invented { invent, muddle }
+import ./invented { each_feed }
 import ./old_scorer { Feed, OldScorer }
 import ./play { Objection, replay }
 
@@ -69,18 +69,8 @@ fn old_card(feed: Feed, correct: [Entry], rest: [Entry]) -> Scorecard {
   OldScorer.score(feed.fixture, events)
 }
 
-fn each_feed() -> Feed {
-  seed = each(0..100)
-  game = invent(seed, may_miss: true)
-  each(
-    Feed { fixture: game.fixture, events: game.events },
-    Feed { fixture: game.fixture, events: game.events[..game.events.size * 2 / 3] },
-    muddle(seed, may_miss: true),
-  )
-}
-
 test "a row names the mistakes that change it for good, as they're put right in the order of play" {
-  feed = each_feed()
+  feed = each_feed(seeds: 100)
   (scored, stop) = standing(feed.fixture, feed.events)
 
   var steps = List<(Cause, Scorecard)>()
@@ -113,7 +103,7 @@ test "a row names the mistakes that change it for good, as they're put right in 
 }
 
 test "each change in what's impossible is told, and says whether that delivery was being scored" {
-  feed = each_feed()
+  feed = each_feed(seeds: 100)
   var expected = List<Text>()
   for at, event in feed.events {
     (was_scored, before) = standing(feed.fixture, feed.events[..at])

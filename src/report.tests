@@ -1,7 +1,7 @@
 import random
 import ./game { InningsIndex, Outcome, Scorecard }
 import ./helpers { amend, balls, dots, small_fixture }
-import ./invented { invent, muddle }
+import ./invented { each_feed, muddle }
 
 // Cuts a printed line at the gaps between its columns.
 fn columns(line: Str) -> List<Text> {
@@ -149,16 +149,7 @@ fn expected_result(fixture: Fixture, scorecard: Scorecard) -> Text {
 }
 
 test "each figure is printed in its own scorer's column, under its own team and label" {
-  seed = each(0..150)
-  game = invent(seed)
-  cut_short = game.events[..game.events.size * 2 / 3]
-  feed = each(
-    Feed { fixture: game.fixture, events: game.events },
-    Feed { fixture: game.fixture, events: cut_short },
-    muddle(seed),
-    muddle(seed, may_miss: true),
-  )
-
+  feed = each_feed(seeds: 150)
   old_card = OldScorer.score(feed.fixture, feed.events)
   new_card = commentary.follow(feed).scorer.play.scorecard()
   var theirs = expected_column(feed.fixture, old_card)
@@ -226,14 +217,7 @@ fn shortened_by_hand(text: Str, recent: Size) -> List<List<Text>> {
 }
 
 test "a shortened report is the whole one, less the earlier over totals that agree" {
-  seed = each(0..100)
-  game = invent(seed, may_miss: seed % 2 == 0)
-  feed = each(
-    Feed { fixture: game.fixture, events: game.events },
-    Feed { fixture: game.fixture, events: game.events[..game.events.size * 2 / 3] },
-    muddle(seed, may_miss: true),
-  )
-
+  feed = each_feed(seeds: 100)
   whole = shadow(feed)
   for recent in 0..=5 {
     short = shadow(feed, recent)
