@@ -1,12 +1,10 @@
 import ./game { Delivery, InningsCard, Outcome }
-import ./helpers { amend, balls, dots, missed, small_fixture }
+import ./helpers { amend, balls, dots, missed, scorer_after, small_fixture }
 import ./invented { invent, muddle }
 import ./old_scorer { BadFeed, Feed }
 
 fn differences(fixture: Fixture, events: [Event]) -> List<Comparison> {
-  var scorer = Scorer(fixture)
-  for event in events { scorer.apply(event) }
-  compare(scorer, events).filter(each => each.old_cell != each.new_cell)
+  compare(scorer_after(fixture, events), events).filter(each => each.old_cell != each.new_cell)
 }
 
 // The causes for each row that differs, by its label.
@@ -183,10 +181,10 @@ test "no figure differs without its row being listed" {
 
 test "no figure differs without its row being listed, wherever a muddled feed stops" {
   feed = muddle(each(0..100), may_miss: each(false, true))
-  var scorer = Scorer(feed.fixture)
-  for at, event in feed.events {
-    scorer.apply(event)
-    expect_every_difference(feed.fixture, feed.events[..at + 1], scorer.play.scorecard())
+  for count in 1..=feed.events.size {
+    events = feed.events[..count]
+    scorer = scorer_after(feed.fixture, events)
+    expect_every_difference(feed.fixture, events, scorer.play.scorecard())
   }
 }
 
@@ -279,8 +277,7 @@ GenerousScorer is OldScorer {
   }
 
   fn score(self, fixture: Fixture, events: [Event]) -> Scorecard {
-    var scorer = Scorer(fixture)
-    for event in events { scorer.apply(event) }
+    scorer = scorer_after(fixture, events)
     var card = scorer.play.scorecard()
     card.innings[0].extras += @head_start
       + scorer.deliveries.count(each => each.outcome is :wide(_))

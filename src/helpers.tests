@@ -2,6 +2,7 @@ import ./game {
   Amendment, Delivery, DeliveryNumber, Event, Fixture, InningsIndex, Missed, Outcome, Overs, Side,
   Team,
 }
+import ./scorer { Scorer }
 
 pub fn small_fixture(overs: Overs) -> Fixture {
   kites = Team { name: "Kites", players: ["Asha", "Bela", "Charu"], bowlers: ["Charu", "Bela"] }
@@ -31,6 +32,12 @@ pub fn missed(
   innings: InningsIndex = 0,
 ) -> List<Event> {
   [:missed(Missed { side, neighbor, delivery: Delivery { innings, outcome } })]
+}
+
+pub fn scorer_after(fixture: Fixture, events: [Event]) -> Scorer {
+  var scorer = Scorer(fixture)
+  for event in events { scorer.apply(event) }
+  scorer
 }
 
 // The start of a feed for `small_fixture`. Its events begin on line 8.

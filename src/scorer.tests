@@ -1,14 +1,9 @@
 import ./game { Bowler, Outcome, Score }
-import ./helpers { amend, balls, dots, missed, small_fixture }
+import ./helpers { amend, balls, dots, missed, scorer_after, small_fixture }
 import ./invented { invent }
 import ./old_scorer { OldScorer }
 
-fn scorer_of(events: [Event]) -> Scorer {
-  var scorer = Scorer(small_fixture(2))
-  for event in events { scorer.apply(event) }
-  scorer
-}
-
+fn scorer_of(events: [Event]) -> Scorer { scorer_after(small_fixture(2), events) }
 fn play_of(events: [Event]) -> Play { scorer_of(events).play }
 
 test "an amended single gives the runs that follow to the other batter" {
@@ -89,9 +84,7 @@ test "a chase that began early is mended by making its deliveries void, and ente
 // The old scorer shares no code with this one, and is right as long as nothing is amended.
 test "an amended match has the scorecard that the old scorer gives one entered correctly" {
   game = invent(each(0..300), may_miss: each(false, true))
-  var scorer = Scorer(game.fixture)
-  for event in game.events { scorer.apply(event) }
-
+  scorer = scorer_after(game.fixture, game.events)
   correct = game.truth.map(delivery => Event.ball(delivery))
   expect scorer.impossible() is none
   expect scorer.play.scorecard() == OldScorer.score(game.fixture, correct)
