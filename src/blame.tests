@@ -1,6 +1,8 @@
+import ./commentary
 import ./game { Delivery, InningsCard, Outcome }
 import ./helpers { amend, balls, dots, missed, scorer_after, small_fixture }
-import ./invented { invent, muddle }
+import ./invented { each_feed, invent, muddle }
+import ./model
 import ./old_scorer { BadFeed, Feed }
 
 fn differences(fixture: Fixture, events: [Event]) -> List<Comparison> {
@@ -125,6 +127,28 @@ test "a row changes when a delivery that it names is put right, and agrees after
     }
 
     expect shown == difference.new_cell
+  }
+}
+
+test "a row names the mistakes that change it for good, as they're put right in the order of play" {
+  feed = each_feed(seeds: 100)
+  steps = model.experiments(feed)
+  for compared in compare(commentary.follow(feed).scorer, feed.events) {
+    // A step that goes back to an earlier cell undoes those since.
+    var cells: List<Text> = [compared.old_cell], causes = List<Cause>()
+    for (cause, card) in steps {
+      cell = compared.row.cell(feed.fixture, card)
+      if cells.find(cell) is some(at) {
+        cells.truncate(at + 1)
+        causes.truncate(at)
+      } else {
+        cells.push(cell)
+        causes.push(cause)
+      }
+    }
+
+    expect cells.last() == compared.new_cell
+    expect compared.causes == causes
   }
 }
 

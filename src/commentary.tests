@@ -1,4 +1,6 @@
 import ./helpers { amend, balls, dots, missed, small_fixture }
+import ./invented { each_feed }
+import ./model
 
 fn remarks_on(events: [Event]) -> List<Text> {
   follow(Feed { fixture: small_fixture(1), events }).remarks
@@ -78,6 +80,29 @@ test "a missed delivery that only moves the impossible one says so if the reason
     "Delivery 3 is entered before delivery 1, as 1 run.",
     "  Delivery 1 is impossible: Charu is given out, but Bela was on strike.",
   ]
+}
+
+test "each change in what's impossible is told, and says whether that delivery was being scored" {
+  feed = each_feed(seeds: 100)
+  var expected = List<Text>()
+  for at, event in feed.events {
+    (was_scored, before) = model.standing(feed.fixture, feed.events[..at])
+    (_, after) = model.standing(feed.fixture, feed.events[..at + 1])
+    if after == before { continue }
+
+    indent = if event is :ball(_) { "" } else { "  " }
+    expected.push(
+      indent + match after {
+        none => "Every delivery is possible again."
+        some((number, why)) => {
+          verb = if was_scored.any(entry => entry.number == number) { "has become" } else { "is" }
+          "Delivery {number} {verb} impossible: {objection_text(why)}."
+        }
+      }
+    )
+  }
+
+  expect follow(feed).remarks.filter(remark => remark.contains("possible")) == expected
 }
 
 test objection_text {

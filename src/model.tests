@@ -1,13 +1,12 @@
-// A slow, plain model of missed deliveries. It shares only the scoring of a correct match with the
+// A slow, plain model of the order of play and of blame's experiments, which blame.tests and
+// commentary.tests compare with the program. It shares only the scoring of a correct match with the
 // program, on purpose.
 import ./blame { Cause }
-import ./commentary
 import ./game { Amendment, Delivery, Event, Fixture, Scorecard }
-import ./invented { each_feed }
 import ./old_scorer { Feed, OldScorer }
 import ./play { Objection, replay }
 
-data Entry { number: Int, delivery: Delivery, mistake: Cause? = none }
+pub data Entry { number: Int, delivery: Delivery, mistake: Cause? = none }
 
 fn in_order_of_play(events: [Event]) -> List<Entry> {
   var entries = List<Entry>()
@@ -38,7 +37,7 @@ fn in_order_of_play(events: [Event]) -> List<Entry> {
 }
 
 // The entries that are scored, and the number of the one that stops them, with the reason.
-fn standing(fixture: Fixture, events: [Event]) -> (List<Entry>, (Int, Objection)?) {
+pub fn standing(fixture: Fixture, events: [Event]) -> (List<Entry>, (Int, Objection)?) {
   entries = in_order_of_play(events)
   play = replay(fixture, entries.map(entry => entry.delivery))
   (entries[..play.scored], play.objection.map(why => (entries[play.scored].number, why)))
@@ -69,8 +68,8 @@ fn old_card(feed: Feed, correct: [Entry], rest: [Entry]) -> Scorecard {
   OldScorer.score(feed.fixture, events)
 }
 
-test "a row names the mistakes that change it for good, as they're put right in the order of play" {
-  feed = each_feed(seeds: 100)
+// Each mistake in turn, and the old scorer's card once that's put right.
+pub fn experiments(feed: Feed) -> List<(Cause, Scorecard)> {
   (scored, stop) = standing(feed.fixture, feed.events)
 
   var steps = List<(Cause, Scorecard)>()
@@ -83,44 +82,5 @@ test "a row names the mistakes that change it for good, as they're put right in 
     steps.push((cause, old_card(feed, scored[..at + 1], scored[at + 1..])))
   }
 
-  for compared in blame.compare(commentary.follow(feed).scorer, feed.events) {
-    // A step that goes back to an earlier cell undoes those since.
-    var cells: List<Text> = [compared.old_cell], causes = List<Cause>()
-    for (cause, card) in steps {
-      cell = compared.row.cell(feed.fixture, card)
-      if cells.find(cell) is some(at) {
-        cells.truncate(at + 1)
-        causes.truncate(at)
-      } else {
-        cells.push(cell)
-        causes.push(cause)
-      }
-    }
-
-    expect cells.last() == compared.new_cell
-    expect compared.causes == causes
-  }
-}
-
-test "each change in what's impossible is told, and says whether that delivery was being scored" {
-  feed = each_feed(seeds: 100)
-  var expected = List<Text>()
-  for at, event in feed.events {
-    (was_scored, before) = standing(feed.fixture, feed.events[..at])
-    (_, after) = standing(feed.fixture, feed.events[..at + 1])
-    if after == before { continue }
-
-    indent = if event is :ball(_) { "" } else { "  " }
-    expected.push(
-      indent + match after {
-        none => "Every delivery is possible again."
-        some((number, why)) => {
-          verb = if was_scored.any(entry => entry.number == number) { "has become" } else { "is" }
-          "Delivery {number} {verb} impossible: {commentary.objection_text(why)}."
-        }
-      }
-    )
-  }
-
-  expect commentary.follow(feed).remarks.filter(remark => remark.contains("possible")) == expected
+  steps
 }
