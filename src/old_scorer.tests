@@ -2,6 +2,13 @@ import unicode
 import ./game { Outcome, Score }
 import ./helpers { amend, balls, dots, missed, small_fixture, small_heading }
 
+type Reading = accepted(Feed) | refused(line: Int, reason: Text)
+
+fn reading(text: Str) -> Reading {
+  feed = validate(text) catch e { return :refused(e.line, e.reason) }
+  :accepted(feed)
+}
+
 test "a feed is read as its fixture and its events" {
   feed = validate(
     small_heading(2) + """
@@ -49,64 +56,60 @@ test "a feed may have a byte-order mark, CR LF, tabs and names in any script" {
   expect validate(text.replace("\n", "\r\n")).events == balls([:out("आशा राव")])
 }
 
-fn refusal(text: Str) -> Text {
-  _ = validate(text) catch e { return "{e.line}: {e.reason}" }
-  "accepted"
-}
-
 test "a bad event is refused, with its line" {
-  (events, expected) = each(
-    ("ball 2 runs 1", "8: expected delivery 1, not 2"),
-    ("ball 1 void\nball 1 void", "9: expected delivery 2, not 1"),
-    ("ball one runs 1", "8: expected the delivery's number"),
-    ("ball 1 runs 7", "8: at most 6 runs can be taken from a delivery"),
-    ("ball 1 runs -1", "8: expected the number of runs"),
-    ("ball 1 runs ४", "8: expected the number of runs"),
-    ("ball 1 wide", "8: expected the number of runs"),
-    ("ball 1 bye 1", "8: expected 'runs', 'wide', 'noball', 'out' or 'void'"),
-    ("ball 1 void 1", "8: expected nothing after 'void'"),
-    ("ball 1 out", "8: expected the name of the batter who's out"),
-    ("ball 1 out Pia", "8: Pia doesn't play for Kites"),
-    ("ball 1 void\ninnings 2\namend 1 out Pia", "10: Pia doesn't play for Kites"),
-    ("ball 1 void\namend 2 void", "9: delivery 2 hasn't been entered"),
-    ("ball 1 void\namend 0 void", "9: delivery 0 hasn't been entered"),
-    ("innings 2\ninnings 2", "9: the second innings has already begun"),
-    ("innings 3", "8: expected 'ball', 'amend', 'missed' or 'innings 2'"),
-    ("ball 1 void\nmissed", "9: expected the delivery's number"),
-    ("ball 1 void\nmissed 3 near 9 bye", "9: expected delivery 2, not 3"),
-    ("ball 1 void\nmissed 2 near 9 bye", "9: expected 'before' or 'after'"),
-    ("ball 1 void\nmissed 2 after", "9: expected the delivery's number"),
-    ("ball 1 void\nmissed 2 after 0 bye", "9: delivery 0 hasn't been entered"),
-    ("ball 1 void\nmissed 2 after 1", "9: expected 'runs', 'wide', 'noball', 'out' or 'void'"),
-    ("missed 1 before 1 void", "8: delivery 1 hasn't been entered"),
+  (events, line, reason) = each(
+    ("ball 2 runs 1", 8, "expected delivery 1, not 2"),
+    ("ball 1 void\nball 1 void", 9, "expected delivery 2, not 1"),
+    ("ball one runs 1", 8, "expected the delivery's number"),
+    ("ball 1 runs 7", 8, "at most 6 runs can be taken from a delivery"),
+    ("ball 1 runs -1", 8, "expected the number of runs"),
+    ("ball 1 runs ४", 8, "expected the number of runs"),
+    ("ball 1 wide", 8, "expected the number of runs"),
+    ("ball 1 bye 1", 8, "expected 'runs', 'wide', 'noball', 'out' or 'void'"),
+    ("ball 1 void 1", 8, "expected nothing after 'void'"),
+    ("ball 1 out", 8, "expected the name of the batter who's out"),
+    ("ball 1 out Pia", 8, "Pia doesn't play for Kites"),
+    ("ball 1 void\ninnings 2\namend 1 out Pia", 10, "Pia doesn't play for Kites"),
+    ("ball 1 void\namend 2 void", 9, "delivery 2 hasn't been entered"),
+    ("ball 1 void\namend 0 void", 9, "delivery 0 hasn't been entered"),
+    ("innings 2\ninnings 2", 9, "the second innings has already begun"),
+    ("innings 3", 8, "expected 'ball', 'amend', 'missed' or 'innings 2'"),
+    ("ball 1 void\nmissed", 9, "expected the delivery's number"),
+    ("ball 1 void\nmissed 3 near 9 bye", 9, "expected delivery 2, not 3"),
+    ("ball 1 void\nmissed 2 near 9 bye", 9, "expected 'before' or 'after'"),
+    ("ball 1 void\nmissed 2 after", 9, "expected the delivery's number"),
+    ("ball 1 void\nmissed 2 after 0 bye", 9, "delivery 0 hasn't been entered"),
+    ("ball 1 void\nmissed 2 after 1", 9, "expected 'runs', 'wide', 'noball', 'out' or 'void'"),
+    ("missed 1 before 1 void", 8, "delivery 1 hasn't been entered"),
     (
       "ball 1 void\ninnings 2\nmissed 2 after 1 void\namend 2 out Pia",
-      "11: Pia doesn't play for Kites",
+      11,
+      "Pia doesn't play for Kites",
     ),
   )
 
-  expect refusal(small_heading(2) + events) == expected
+  expect reading(small_heading(2) + events) == :refused(line, reason)
 }
 
 test "a bad heading is refused, with its line" {
-  (from, to, expected) = each(
-    ("overs 2", "overs 0", "1: an innings needs at least one over"),
-    ("overs 2", "overs 9223372036854775808", "1: the number of overs is too large"),
-    ("team Kites", "team", "2: expected something after 'team'"),
-    ("team Kites", "", "3: expected 'team'"),
-    ("Asha, Bela", "Asha, , Bela", "3: a name is empty"),
-    ("Asha, Bela", "Bela, Bela", "3: a name is listed twice"),
-    ("Asha, Bela, Charu", "Asha", "3: a team needs at least two players"),
-    ("Charu, Bela", "Charu", "4: a team needs at least two bowlers"),
-    ("Charu, Bela", "Charu, Pia", "4: Pia doesn't play for Kites"),
-    ("bowlers Sana, Rani\n", "", "6: the feed ends where 'bowlers' was expected"),
+  (from, to, line, reason) = each(
+    ("overs 2", "overs 0", 1, "an innings needs at least one over"),
+    ("overs 2", "overs 9223372036854775808", 1, "the number of overs is too large"),
+    ("team Kites", "team", 2, "expected something after 'team'"),
+    ("team Kites", "", 3, "expected 'team'"),
+    ("Asha, Bela", "Asha, , Bela", 3, "a name is empty"),
+    ("Asha, Bela", "Bela, Bela", 3, "a name is listed twice"),
+    ("Asha, Bela, Charu", "Asha", 3, "a team needs at least two players"),
+    ("Charu, Bela", "Charu", 4, "a team needs at least two bowlers"),
+    ("Charu, Bela", "Charu, Pia", 4, "Pia doesn't play for Kites"),
+    ("bowlers Sana, Rani\n", "", 6, "the feed ends where 'bowlers' was expected"),
   )
 
-  expect refusal(small_heading(2).replace(from, to)) == expected
+  expect reading(small_heading(2).replace(from, to)) == :refused(line, reason)
 }
 
 test "an empty feed is refused" {
-  expect refusal("") == "1: the feed ends where 'overs' was expected"
+  expect reading("") == :refused(1, "the feed ends where 'overs' was expected")
 }
 
 test "the old scorer patches the amended delivery, and leaves what followed it" {
@@ -152,13 +155,6 @@ fn sample_with(at: Size, line: Str) -> Text {
   lines.join("\n")
 }
 
-type Reading = accepted(Feed) | refused(line: Int, reason: Text)
-
-fn reading(text: Str) -> Reading {
-  feed = validate(text) catch e { return :refused(e.line, e.reason) }
-  :accepted(feed)
-}
-
 test "wherever a comment starts, it's either ignored whole or refused on its line" {
   comment = each("#", "# keeper, captain", " # see replay #2", "\t#,#", "#\u{fe0f}\u{20e3}")
   for at, line in sample_lines {
@@ -197,24 +193,12 @@ test "a line break is refused between any text on a line, and ignored at either 
   }
 }
 
-// Every event is an amendment to delivery 1, so that these make sense in any order.
-table FeedPiece       | text: Str {
-  comment             | "# really four"
-  amendment           | "amend 1 runs 4"
-  space               | " "
-  line_feed           | "\n"
-  carriage_return     | "\r"
-  vertical_tab        | "\u{b}"
-  form_feed           | "\u{c}"
-  next_line           | "\u{85}"
-  line_separator      | "\u{2028}"
-  paragraph_separator | "\u{2029}"
-}
-
 test "an accepted feed has all the events that it shows, whatever ends its lines" {
+  // The only event is an amendment to delivery 1, so that these make sense in any order.
+  pieces = other_breaks + ["\n", " ", "# really four", "amend 1 runs 4"]
   var endings: List<Text> = [""]
   for _ in 0..4 {
-    endings = endings.flat_map(start => FeedPiece.all.map(each => start + each.text))
+    endings = endings.flat_map(start => pieces.map(piece => start + piece))
   }
 
   for ending in endings {
@@ -228,16 +212,16 @@ test "an accepted feed has all the events that it shows, whatever ends its lines
 }
 
 test "the first refused line is named, and in it a stray break comes first, and then a #" {
-  (events, expected) = each(
-    ("ball 9 # late\rvoid", "8: {stray_break}"),
-    ("ball 9\rvoid # late", "8: {stray_break}"),
-    ("ball 9 void # late", "8: a comment needs a line of its own"),
-    ("ball 9 void\n# late\rvoid\nball 1 void # late", "8: expected delivery 1, not 9"),
-    ("ball 1 void # late\n# late\rvoid", "8: a comment needs a line of its own"),
-    ("\r\u{2028}\n\u{c}# late\r\r\n# late\rvoid\nball 9 void", "10: {stray_break}"),
+  (events, line, reason) = each(
+    ("ball 9 # late\rvoid", 8, stray_break),
+    ("ball 9\rvoid # late", 8, stray_break),
+    ("ball 9 void # late", 8, "a comment needs a line of its own"),
+    ("ball 9 void\n# late\rvoid\nball 1 void # late", 8, "expected delivery 1, not 9"),
+    ("ball 1 void # late\n# late\rvoid", 8, "a comment needs a line of its own"),
+    ("\r\u{2028}\n\u{c}# late\r\r\n# late\rvoid\nball 9 void", 10, stray_break),
   )
 
-  expect refusal(small_heading(2) + events) == expected
+  expect reading(small_heading(2) + events) == :refused(line, reason)
 }
 
 test "a byte-order mark isn't text before a comment or a line break" {
@@ -296,8 +280,8 @@ test "a name is read as `players` spells it, in every equivalent spelling and ev
 test "equivalent spellings can't both be listed, as players or as bowlers" {
   for name in respellable_names() {
     both = [name, unicode.nfd(name)]
-    expect refusal(naming(both, [])) == "3: a name is listed twice"
-    expect refusal(naming([name, "Bela"], both)) == "4: a name is listed twice"
+    expect reading(naming(both, [])) == :refused(3, "a name is listed twice")
+    expect reading(naming([name, "Bela"], both)) == :refused(4, "a name is listed twice")
   }
 }
 
@@ -320,9 +304,10 @@ test "names that are only alike are different players" {
   )
 
   expect validate(naming([name, other], [other, name])).fixture.teams[0].bowlers == [other, name]
-  expect refusal(naming([name, "Bela"], [other, "Bela"])) == "4: {other} doesn't play for Kites"
-  expect refusal(small_heading(2).replace("Asha", name) + "ball 1 out {other}")
-    == "8: {other} doesn't play for Kites"
+  expect reading(naming([name, "Bela"], [other, "Bela"]))
+    == :refused(4, "{other} doesn't play for Kites")
+  expect reading(small_heading(2).replace("Asha", name) + "ball 1 out {other}")
+    == :refused(8, "{other} doesn't play for Kites")
 }
 
 // Stet and Python each cut a name at its spaces, and have to agree on what those are.
