@@ -1,16 +1,12 @@
 #!/bin/sh
 # Runs the built program, $PROGRAM, on a 50-over match in which all but two deliveries are missed.
 set -eu
+. "$(dirname "$0")/helpers.sh"
 overs=${OVERS:-50}
 balls=$((overs * 6))
 
 {
-  echo "overs $overs"
-  for team in A B; do
-    echo "team $team"
-    echo "players $(seq -s ', ' -f "$team%g" 11)"
-    echo "bowlers $(seq -s ', ' -f "$team%g" 7 11)"
-  done
+  long_heading "$overs"
   echo 'ball 1 runs 4'
   echo 'innings 2'
   echo 'ball 2 runs 4'
@@ -18,9 +14,7 @@ balls=$((overs * 6))
   seq -f 'missed %g before 2 runs 2' $((balls + 2)) $((balls * 2))
 } > feed
 
-code=0
-"$PROGRAM" feed > out || code=$?
-test "$code" = 1
+expect_exit 1 "$PROGRAM" feed
 
 # Each side's four was its last ball, but the old scorer has it in the first over.
 tr -s ' ' < out > rows
