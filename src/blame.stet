@@ -10,11 +10,11 @@ import ./rows { Row }
 import ./scorer { Scorer, as_played, order_of_play }
 
 pub type Cause =
-  | amended(DeliveryNumber)     // the old scorer mishandled an amendment to it
-  | missed(DeliveryNumber)      // it was entered late, and may have been amended too
-  | impossible(DeliveryNumber)  // the new scorer stopped there, and the old one didn't
-  | scored(DeliveryNumber)      // they score it differently, even if it's entered correctly
-  | before_play                 // they disagree before a ball is bowled
+  | amended(DeliveryNumber)             // the old scorer mishandled an amendment to it
+  | missed(DeliveryNumber)              // it was entered late, and may have been amended too
+  | impossible(DeliveryNumber)          // the new scorer stopped there, and the old one didn't
+  | scored_differently(DeliveryNumber)  // they disagree about it even if it's entered correctly
+  | before_play                         // they disagree before a ball is bowled
 
 pub data Comparison { row: Row, old_cell: Text, new_cell: Text, causes: List<Cause> }
 
@@ -46,7 +46,7 @@ spec fn is_fair(cause: Cause, scorer: Scorer, events: [Event]) -> Bool {
       scorer.numbers[..scorer.play.scored].has(number) and is_mistake(cause, number, events)
     :impossible(number) =>
       scorer.play.objection is not none and number == scorer.numbers[scorer.play.scored]
-    :scored(_) | :before_play => true
+    :scored_differently(_) | :before_play => true
   }
 }
 
@@ -226,5 +226,5 @@ fn scoring_cause(scorer: Scorer, row: Row, snapshots: [Snapshot]) -> Cause {
     row.cell(scorer.fixture, snapshot.old_card) == row.cell(scorer.fixture, snapshot.new_card)
   })
 
-  if agreed is some(count) { :scored(scorer.numbers[count]) } else { :before_play }
+  if agreed is some(count) { :scored_differently(scorer.numbers[count]) } else { :before_play }
 }

@@ -252,7 +252,7 @@ fn feed_text(fixture: Fixture, events: [Event]) -> Text {
       :amend(amendment) => text += "amend {amendment.number} {feed_words(amendment.outcome)}\n"
       :missed(missed) => {
         entered += 1
-        place = "{missed.side.name} {missed.neighbor}"
+        place = "{missed.placement.name} {missed.neighbor}"
         text += "missed {entered} {place} {feed_words(missed.delivery.outcome)}\n"
       }
     }
@@ -311,12 +311,13 @@ GenerousScorer is OldScorer {
 
 test "a fault in the old scoring is traced to its delivery" with OldScorer = GenerousScorer {} {
   found = blamed(balls([:runs(1), :runs(0), :wide(0), :runs(4)]) + amend(1, :runs(2)))
-  expect found.keys() == ["Extras"] and found.get("Extras") == [Cause.scored(3)]
+  expect found.keys() == ["Extras"] and found.get("Extras") == [Cause.scored_differently(3)]
 }
 
 test "a delivery that's scored differently is named by its own number"
     with OldScorer = GenerousScorer {} {
-  expect blamed(balls(dots(2)) + missed(:before, 1, :wide(0))).get("Extras") == [Cause.scored(3)]
+  expect blamed(balls(dots(2)) + missed(:before, 1, :wide(0))).get("Extras")
+    == [Cause.scored_differently(3)]
 }
 
 test "no delivery is blamed for an earlier fault"

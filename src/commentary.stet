@@ -39,7 +39,7 @@ fn correction_text(event: Event, scorer: Scorer) -> Text? {
     }
     :missed(missed) => {
       number = scorer.numbers.size + 1
-      place = "{missed.side.name} delivery {missed.neighbor}"
+      place = "{missed.placement.name} delivery {missed.neighbor}"
       "Delivery {number} is entered {place}, as {outcome_text(missed.delivery.outcome)}."
     }
   }

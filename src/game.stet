@@ -28,8 +28,8 @@ pub data Delivery { innings: InningsIndex, outcome: Outcome }
 pub data Amendment { number: DeliveryNumber, outcome: Outcome }
 
 // A delivery that's entered late, next to one in the same innings. It takes the next number.
-pub data Missed { side: Side, neighbor: DeliveryNumber, delivery: Delivery }
-pub type Side = before | after
+pub data Missed { placement: Placement, neighbor: DeliveryNumber, delivery: Delivery }
+pub type Placement = before | after
 
 pub type Event = ball(Delivery) | amend(Amendment) | missed(Missed)
 

@@ -1,6 +1,6 @@
 import ./game {
-  Amendment, Delivery, DeliveryNumber, Event, Fixture, InningsIndex, Missed, Outcome, Overs, Side,
-  Team,
+  Amendment, Delivery, DeliveryNumber, Event, Fixture, InningsIndex, Missed, Outcome, Overs,
+  Placement, Team,
 }
 import ./scorer { Scorer }
 
@@ -26,12 +26,12 @@ pub fn amend(number: DeliveryNumber, outcome: Outcome) -> List<Event> {
 }
 
 pub fn missed(
-  side: Side,
+  placement: Placement,
   neighbor: DeliveryNumber,
   outcome: Outcome,
   innings: InningsIndex = 0,
 ) -> List<Event> {
-  [:missed(Missed { side, neighbor, delivery: Delivery { innings, outcome } })]
+  [:missed(Missed { placement, neighbor, delivery: Delivery { innings, outcome } })]
 }
 
 pub fn scorer_after(fixture: Fixture, events: [Event]) -> Scorer {

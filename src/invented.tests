@@ -1,6 +1,8 @@
 // Invents matches for tests, and enters them as a hurried operator would.
 import random
-import ./game { Amendment, Delivery, Event, Fixture, InningsIndex, Missed, Outcome, Side, Team }
+import ./game {
+  Amendment, Delivery, Event, Fixture, InningsIndex, Missed, Outcome, Placement, Team,
+}
 import ./old_scorer { Feed }
 import ./play { Play }
 
@@ -107,9 +109,9 @@ fn miss_some(edit rng: random.Rng, events: [Event]) -> List<Event> {
     next = numbers.keys().filter(other => other > place).min()
     late.push(match (previous, next) {
       (_, some(later)) if innings[later] == delivery.innings and rng.chance(0.5) =>
-        :missed(Missed { side: :before, neighbor: number_at(numbers, later), delivery })
+        :missed(Missed { placement: :before, neighbor: number_at(numbers, later), delivery })
       (some(earlier), some(_)) =>
-        :missed(Missed { side: :after, neighbor: number_at(numbers, earlier), delivery })
+        :missed(Missed { placement: :after, neighbor: number_at(numbers, earlier), delivery })
       else => event
     })
 
@@ -133,12 +135,12 @@ pub fn muddle(seed: Int, may_miss: Bool = false) -> Feed {
   for _ in 0..30 {
     if rng.chance(0.1) { innings = 1 }
     if may_miss and not entered.is_empty() and rng.chance(0.3) {
-      side: Side = if rng.chance(0.5) { :before } else { :after }
+      placement: Placement = if rng.chance(0.5) { :before } else { :after }
       neighbor = 1 + rng.below(entered.size)
       theirs = entered[neighbor - 1]
       outcome = muddled_outcome(edit rng, fixture.batting(theirs))
       events.push(:missed(Missed {
-        side,
+        placement,
         neighbor,
         delivery: Delivery { innings: theirs, outcome },
       }))

@@ -18,9 +18,9 @@ fn in_order_of_play(events: [Event]) -> List<Entry> {
         late = Entry { number, delivery: missed.delivery, mistake: :missed(number) }
         var placed = List<Entry>()
         for entry in entries {
-          if entry.number == missed.neighbor and missed.side is :before { placed.push(late) }
+          if entry.number == missed.neighbor and missed.placement is :before { placed.push(late) }
           placed.push(entry)
-          if entry.number == missed.neighbor and missed.side is :after { placed.push(late) }
+          if entry.number == missed.neighbor and missed.placement is :after { placed.push(late) }
         }
 
         entries = placed

@@ -1,11 +1,11 @@
-"""The Python side of old_scorer.stet. It only converts values, and the scorer is in legacy/."""
+"""The Python placement of old_scorer.stet. It only converts values, and the scorer is in legacy/."""
 import re
 
 from cricket import feed
 from cricket.scorer import Scorer
 from stet import (
     Amendment, BadFeed, Batter, Bowler, Delivery, Event, Feed, Fixture, InningsCard, Missed,
-    Outcome, Score, Scorecard, Side, Status, Team,
+    Outcome, Score, Scorecard, Placement, Status, Team,
 )
 
 
@@ -35,8 +35,8 @@ def event_to_stet(event):
     if isinstance(event, feed.Ball):
         return Event.ball(Delivery(event.innings, outcome))
     if isinstance(event, feed.Missed):
-        side = Side.before if event.side == "before" else Side.after
-        return Event.missed(Missed(side, event.neighbor, Delivery(event.innings, outcome)))
+        placement = Placement.before if event.placement == "before" else Placement.after
+        return Event.missed(Missed(placement, event.neighbor, Delivery(event.innings, outcome)))
     return Event.amend(Amendment(event.number, outcome))
 
 
@@ -61,9 +61,9 @@ def event_from_stet(event):
         case Event.amend(amendment):
             return feed.Amend(amendment.number, outcome_from_stet(amendment.outcome))
         case Event.missed(missed):
-            side = "before" if missed.side == Side.before else "after"
+            placement = "before" if missed.placement == Placement.before else "after"
             innings, outcome = missed.delivery
-            return feed.Missed(side, missed.neighbor, innings, outcome_from_stet(outcome))
+            return feed.Missed(placement, missed.neighbor, innings, outcome_from_stet(outcome))
 
 
 def outcome_from_stet(outcome):

@@ -139,7 +139,7 @@ fn cause_text(cause: Cause) -> Text {
     :amended(number) => "delivery {number}"
     :missed(number) => "delivery {number} (missed)"
     :impossible(number) => "delivery {number} (impossible)"
-    :scored(number) => "delivery {number} (scored differently)"
+    :scored_differently(number) => "delivery {number} (scored differently)"
     :before_play => "differs before play"
   }
 }

@@ -227,9 +227,9 @@ test "a shortened report is the whole one, less the earlier over totals that agr
 }
 
 test cause_text {
-  :amended(12)    => "delivery 12"
-  :missed(12)     => "delivery 12 (missed)"
-  :impossible(12) => "delivery 12 (impossible)"
-  :scored(12)     => "delivery 12 (scored differently)"
-  :before_play    => "differs before play"
+  :amended(12)            => "delivery 12"
+  :missed(12)             => "delivery 12 (missed)"
+  :impossible(12)         => "delivery 12 (impossible)"
+  :scored_differently(12) => "delivery 12 (scored differently)"
+  :before_play            => "differs before play"
 }

@@ -105,7 +105,7 @@ pub fn Row.cell(self, fixture: Fixture, scorecard: Scorecard) -> Text {
     names_winner(result, fixture, scorecard)
   }
 
-  // That's so of any card, even one that the old scorer's patches have made impossible.
+  // No margin is less than 1, even on a card that the old scorer's patches have made impossible.
   claim if self is :result { has_no_margin_below_one(result, fixture) }
 
   :figure(innings, figure) = self else return result_text(fixture, scorecard)

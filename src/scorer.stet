@@ -79,7 +79,7 @@ spec fn order_after(order: [Int], event: Event) -> [Int] {
     :amend(_) => order
     :missed(missed) => {
       at = order.find(missed.neighbor) else return order + [order.size + 1]
-      match missed.side {
+      match missed.placement {
         :before => order[..at] + [order.size + 1] + order[at..]
         :after => order[..at + 1] + [order.size + 1] + order[at + 1..]
       }
@@ -125,7 +125,7 @@ fn Scorer.enter_missed(edit self, missed: Missed) {
   // It takes the next number, and goes right beside its neighbor.
   claim @fixture == old @fixture and @deliveries[@position(number)] == missed.delivery
   claim @position(number) - @position(missed.neighbor)
-    == if missed.side is :before { -1 } else { 1 }
+    == if missed.placement is :before { -1 } else { 1 }
 
   // The others keep their numbers, outcomes, innings and order.
   claim @numbers[..@position(number)] + @numbers[@position(number) + 1..] == old @numbers
@@ -134,7 +134,7 @@ fn Scorer.enter_missed(edit self, missed: Missed) {
   // It never makes a delivery that was played before it impossible.
   claim @play.scored >= min(@position(number), old @play.scored)
 
-  index = @position(missed.neighbor) + if missed.side is :after { 1 } else { 0 }
+  index = @position(missed.neighbor) + if missed.placement is :after { 1 } else { 0 }
   @deliveries.insert(index, missed.delivery)
   @numbers.insert(index, @numbers.size + 1)
   @play = replay(@fixture, @deliveries)

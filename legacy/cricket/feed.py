@@ -19,8 +19,8 @@ Outcome = namedtuple("Outcome", "kind runs batter", defaults=[0, None])
 Ball = namedtuple("Ball", "innings outcome")
 Amend = namedtuple("Amend", "number outcome")
 
-# The side is "before" or "after".
-Missed = namedtuple("Missed", "side neighbor innings outcome")
+# The placement is "before" or "after".
+Missed = namedtuple("Missed", "placement neighbor innings outcome")
 
 
 class FeedError(Exception):
@@ -145,13 +145,13 @@ class Reader:
     def missed(self, text):
         word, rest = first_word(text)
         self.next_delivery(word)
-        side, rest = first_word(rest)
-        self.check(side in ("before", "after"), "expected 'before' or 'after'")
+        placement, rest = first_word(rest)
+        self.check(placement in ("before", "after"), "expected 'before' or 'after'")
         word, rest = first_word(rest)
         neighbor = self.entered_delivery(word)
         innings = self.innings_of_balls[neighbor - 1]
         self.innings_of_balls.append(innings)
-        return Missed(side, neighbor, innings, self.outcome(rest, innings))
+        return Missed(placement, neighbor, innings, self.outcome(rest, innings))
 
     def outcome(self, text, innings):
         kind, rest = first_word(text)

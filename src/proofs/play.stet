@@ -19,8 +19,8 @@ pub spec fn counts_each_once(play: Play, scored: [Delivery]) -> Bool {
     and play.second.card.balls == scored.count(delivery => is_legal_for(1, delivery))
 }
 
-spec fn runs_for(side: Int, delivery: Delivery) -> Int {
-  if delivery.innings != side { return 0 }
+spec fn runs_for(innings: Int, delivery: Delivery) -> Int {
+  if delivery.innings != innings { return 0 }
   match delivery.outcome {
     :runs(runs) => runs
     :wide(runs) | :no_ball(runs) => runs + 1
@@ -28,6 +28,6 @@ spec fn runs_for(side: Int, delivery: Delivery) -> Int {
   }
 }
 
-spec fn is_legal_for(side: Int, delivery: Delivery) -> Bool {
-  delivery.innings == side and delivery.outcome is :runs(_) | :out(_)
+spec fn is_legal_for(innings: Int, delivery: Delivery) -> Bool {
+  delivery.innings == innings and delivery.outcome is :runs(_) | :out(_)
 }
