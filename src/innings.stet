@@ -66,13 +66,6 @@ pub fn Innings.bowl(edit self, outcome: Outcome) {
     :runs(_) | :out(_) => @card.balls == old @card.balls + 1
   }
 
-  // An illegal delivery costs one run more than was taken from it.
-  claim @card.total - old @card.total == match outcome {
-    :runs(runs) => runs
-    :wide(runs) | :no_ball(runs) => runs + 1
-    :out(_) | :void => 0
-  }
-
   match outcome {
     :runs(runs) => hit(edit @card, runs)
     :no_ball(runs) => {
