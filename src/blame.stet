@@ -3,7 +3,7 @@
 // It does that by experiment. The old scorer is given the match again and again, with one more
 // mistake put right each time, and a row is blamed on the steps that change it. What still differs
 // when no mistake is left is a disagreement about scoring itself.
-import ./game { Amendment, DeliveryNumber, Event, Fixture, Missed, Scorecard }
+import ./game { Action, DeliveryNumber, Event, Fixture, Missed, Scorecard, as_balls }
 import ./old_scorer { OldScorer }
 import ./play { replay }
 import ./rows { Row }
@@ -56,15 +56,12 @@ spec fn is_mistake(cause: Cause, number: Int, events: [Event]) -> Bool {
   cause is :amended(named) and named == number and is_amended(number, events)
 }
 
-// The events that enter a delivery, by its number.
-spec fn entries(events: [Event]) -> [Event] { events.filter(event => event is not :amend(_)) }
-
 spec fn is_missed(number: Int, events: [Event]) -> Bool {
-  entries(events).get(number - 1) is some(:missed(_))
+  any event in events { event.number == number and event.action is :missed(_) }
 }
 
 spec fn is_amended(number: Int, events: [Event]) -> Bool {
-  any event in events { event is :amend(amendment) and amendment.number == number }
+  any event in events { event.number == number and event.action is :amend(_) }
 }
 
 // Compares every row.
@@ -123,7 +120,7 @@ fn run_trials(scorer: Scorer, events: [Event]) -> List<Trial> {
 
   mistakes = mistakes_by_number(events)
   for at, number in scorer.numbers[..scorer.play.scored] {
-    cause = mistakes[number - 1] else continue
+    cause = mistakes.get(number) else continue
     card = OldScorer.score(scorer.fixture, put_right(scorer, events, at + 1))
     trials.push(Trial { cause, card })
   }
@@ -131,29 +128,17 @@ fn run_trials(scorer: Scorer, events: [Event]) -> List<Trial> {
   trials
 }
 
-// Has an item for each delivery, which is none if it was neither missed nor amended.
-fn mistakes_by_number(events: [Event]) -> List<Cause?> {
-  claim every at, mistake in result {
-    if mistake is some(cause) { is_mistake(cause, at + 1, events) }
-  }
+// Says what went wrong with each delivery that was missed or amended.
+fn mistakes_by_number(events: [Event]) -> Map<DeliveryNumber, Cause> {
+  claim every number, cause in result { is_mistake(cause, number, events) }
 
-  var mistakes = List<Cause?>()
-  for seen, event in events {
-    invariant mistakes.size == entries(events[..seen]).size
-    invariant every at, mistake in mistakes {
-      if mistake is some(cause) {
-        is_mistake(cause, at + 1, events[..seen])
-      } else {
-        not is_missed(at + 1, events[..seen])
-      }
-    }
-
-    match event {
-      :ball(_) => mistakes.push(none)
-      :missed(_) => mistakes.push(:missed(mistakes.size + 1))
-      :amend(amendment) => {
-        edit mistake = mistakes[amendment.number - 1]
-        if mistake is none { mistake = :amended(amendment.number) }
+  var mistakes = Map<DeliveryNumber, Cause>()
+  for event in events {
+    match event.action {
+      :ball(_) => {}
+      :missed(_) => mistakes[event.number] = :missed(event.number)
+      :amend(_) => if not mistakes.has(event.number) {
+        mistakes[event.number] = :amended(event.number)
       }
     }
   }
@@ -169,22 +154,21 @@ fn put_right(scorer: Scorer, events: [Event], count: Size) -> List<Event> {
   var renumbered: List<DeliveryNumber?> = List.filled(scorer.numbers.size, none)
   for at, number in order { renumbered[number - 1] = at + 1 }
 
-  var kept = scorer.deliveries[..count].map(delivery => Event.ball(delivery)), entered = 0
+  var kept = as_balls(scorer.deliveries[..count])
   for event in events {
-    if event is not :amend(_) { entered += 1 }
-    about = if event is :amend(amendment) { amendment.number } else { entered }
-    number = renumbered[about - 1] else continue
+    number = renumbered[event.number - 1] else continue
     if number <= count { continue }
 
-    kept.push(match event {
-      :ball(_) => event
-      :amend(amendment) => :amend(Amendment { ..amendment, number })
+    action: Action = match event.action {
+      :ball(_) | :amend(_) => event.action
       :missed(missed) if renumbered[missed.neighbor - 1] is some(neighbor) =>
         :missed(Missed { ..missed, neighbor })
       // Its neighbor is left out, so no later innings is kept, and it can go in as a ball. That's
       // all the same to the old scorer.
       :missed(missed) => :ball(missed.delivery)
-    })
+    }
+
+    kept.push(Event { number, action })
   }
 
   kept
@@ -212,7 +196,7 @@ fn lasting_changes(cells: [Text]) -> List<Size> {
 fn ball_by_ball(scorer: Scorer) -> List<Snapshot> {
   List.filled_by(scorer.play.scored + 1, count => {
     deliveries = scorer.deliveries[..count]
-    events = deliveries.map(delivery => Event.ball(delivery))
+    events = as_balls(deliveries)
     Snapshot {
       old_card: OldScorer.score(scorer.fixture, events),
       new_card: replay(scorer.fixture, deliveries).scorecard(),

@@ -20,7 +20,7 @@ test "an amendment that the old scorer patches well causes no difference" {
 }
 
 test "the amended delivery is blamed, and not the later one that was given to the wrong batter" {
-  found = blamed(balls([:runs(0), :runs(1)]) + amend(2, :runs(2)) + balls([:runs(4)]))
+  found = blamed(balls([:runs(0), :runs(1)]) + amend(2, :runs(2)) + balls([:runs(4)], from: 3))
   expect found.keys() == ["Asha", "Bela", "On the field"]
   expect found.all((_, causes) => causes == [Cause.amended(2)])
 }
@@ -66,19 +66,19 @@ test "what the old scorer counts from an impossible delivery on is blamed on tha
 }
 
 test "a missed delivery is named once, even if it was amended too" {
-  found = blamed(balls([:runs(4)]) + missed(:before, 1, :runs(2)) + amend(2, :runs(1)))
+  found = blamed(balls([:runs(4)]) + missed(2, :before, 1, :runs(2)) + amend(2, :runs(1)))
   expect found.keys() == ["Asha", "Bela", "On the field"]
   expect found.all((_, causes) => causes == [Cause.missed(2)])
 }
 
 test "causes are listed in the order of play, and not by number" {
-  events = balls(dots(6)) + amend(1, :runs(2)) + amend(4, :runs(4)) + missed(:after, 2, :runs(6))
+  events = balls(dots(6)) + amend(1, :runs(2)) + amend(4, :runs(4)) + missed(7, :after, 2, :runs(6))
   expect blamed(events).get("After over 1") == [Cause.amended(1), Cause.missed(7), Cause.amended(4)]
 }
 
 test "a missed delivery is kept in the experiments when its neighbor is left out" {
   found =
-    blamed(balls([:runs(4), :out("Charu")]) + missed(:before, 2, :runs(0)) + amend(3, :runs(1)))
+    blamed(balls([:runs(4), :out("Charu")]) + missed(3, :before, 2, :runs(0)) + amend(3, :runs(1)))
   expect found.get("Total") == [Cause.impossible(2)]
   expect found.get("On the field") == [Cause.impossible(2), Cause.missed(3)]
 }
@@ -88,19 +88,16 @@ test "only deliveries that were amended are blamed" {
   for difference in differences(game.fixture, game.events) {
     for cause in difference.causes {
       expect cause is :amended(number)
-        and game.events.any(event => event is :amend(amendment) and amendment.number == number)
+        and game.events.any(event => event.number == number and event.action is :amend(_))
     }
   }
 }
 
 // The feed as it would have been if this one delivery had needed no amendment.
 fn with_one_corrected(events: [Event], number: Int, correct: Delivery) -> List<Event> {
-  var kept = events.filter(event => not (event is :amend(amendment) and amendment.number == number))
-  var entered = 0
+  var kept = events.filter(event => not (event.number == number and event.action is :amend(_)))
   for edit event in kept {
-    if event is :amend(_) { continue }
-    entered += 1
-    if entered == number { event = :ball(correct) }
+    if event.number == number { event.action = :ball(correct) }
   }
 
   kept
@@ -235,25 +232,23 @@ test "a different bowler and striker are listed, even if their names have 'to' i
 }
 
 fn feed_text(fixture: Fixture, events: [Event]) -> Text {
-  var text = "overs {fixture.overs}\n", entered = 0, innings = 0
+  var text = "overs {fixture.overs}\n", innings = 0
   for team in fixture.teams {
     text += "team {team.name}\nplayers {team.players.join(", ")}\n"
     text += "bowlers {team.bowlers.join(", ")}\n"
   }
 
   for event in events {
-    match event {
+    match event.action {
       :ball(delivery) => {
         if delivery.innings > innings { text += "innings 2\n" }
         innings = delivery.innings
-        entered += 1
-        text += "ball {entered} {feed_words(delivery.outcome)}\n"
+        text += "ball {event.number} {feed_words(delivery.outcome)}\n"
       }
-      :amend(amendment) => text += "amend {amendment.number} {feed_words(amendment.outcome)}\n"
+      :amend(outcome) => text += "amend {event.number} {feed_words(outcome)}\n"
       :missed(missed) => {
-        entered += 1
         place = "{missed.placement.name} {missed.neighbor}"
-        text += "missed {entered} {place} {feed_words(missed.delivery.outcome)}\n"
+        text += "missed {event.number} {place} {feed_words(missed.delivery.outcome)}\n"
       }
     }
   }
@@ -316,7 +311,7 @@ test "a fault in the old scoring is traced to its delivery" with OldScorer = Gen
 
 test "a delivery that's scored differently is named by its own number"
     with OldScorer = GenerousScorer {} {
-  expect blamed(balls(dots(2)) + missed(:before, 1, :wide(0))).get("Extras")
+  expect blamed(balls(dots(2)) + missed(3, :before, 1, :wide(0))).get("Extras")
     == [Cause.scored_differently(3)]
 }
 

@@ -31,16 +31,15 @@ pub fn follow(feed: Feed) -> Followed {
 
 // Tells of an event that the scorer is about to be given, unless it's just the next ball.
 fn correction_text(event: Event, scorer: Scorer) -> Text? {
-  match event {
+  match event.action {
     :ball(_) => none
-    :amend(amendment) => {
-      from = outcome_text(scorer.deliveries[scorer.position(amendment.number)].outcome)
-      "Delivery {amendment.number} is amended from {from} to {outcome_text(amendment.outcome)}."
+    :amend(outcome) => {
+      from = outcome_text(scorer.deliveries[scorer.position(event.number)].outcome)
+      "Delivery {event.number} is amended from {from} to {outcome_text(outcome)}."
     }
     :missed(missed) => {
-      number = scorer.numbers.size + 1
       place = "{missed.placement.name} delivery {missed.neighbor}"
-      "Delivery {number} is entered {place}, as {outcome_text(missed.delivery.outcome)}."
+      "Delivery {event.number} is entered {place}, as {outcome_text(missed.delivery.outcome)}."
     }
   }
 }
@@ -49,14 +48,14 @@ fn correction_text(event: Event, scorer: Scorer) -> Text? {
 // `was_scored` deliveries. A correction's consequence is indented below it.
 fn consequence(event: Event, was_scored: Size, scorer: Scorer) -> Text {
   impossible = scorer.impossible() else return "  Every delivery is possible again."
-  has_become = match event {
+  has_become = match event.action {
     :ball(_) => false
     :amend(_) => scorer.play.scored < was_scored
     // The missed delivery wasn't being scored, and those after it have moved up by one place.
-    :missed(_) => impossible.number != scorer.numbers.size and scorer.play.scored - 1 < was_scored
+    :missed(_) => impossible.number != event.number and scorer.play.scored - 1 < was_scored
   }
 
-  indent = if event is :ball(_) { "" } else { "  " }
+  indent = if event.action is :ball(_) { "" } else { "  " }
   verb = if has_become { "has become" } else { "is" }
   "{indent}Delivery {impossible.number} {verb} impossible: {objection_text(impossible.objection)}."
 }

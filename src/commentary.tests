@@ -18,7 +18,7 @@ test "each amendment is told, from what the delivery last was" {
 test "an impossible delivery is named once, until the last of them is mended" {
   events = balls([:runs(1), :out("Bela"), :runs(1), :out("Asha")])
     + amend(1, :runs(2))
-    + balls([:void])
+    + balls([:void], from: 5)
     + amend(2, :out("Asha"))
     + amend(4, :out("Bela"))
   expect remarks_on(events) == [
@@ -47,16 +47,16 @@ test "a ball taken out of the first innings makes the chase impossible" {
 }
 
 test "the ball that a first innings is owed lets the chase be scored" {
-  events = balls(dots(6), dots(2)) + amend(6, :wide(0)) + missed(:after, 6, :runs(2))
+  events = balls(dots(6), dots(2)) + amend(6, :wide(0)) + missed(9, :after, 6, :runs(2))
   expect remarks_on(events)[2..]
     == ["Delivery 9 is entered after delivery 6, as 2 runs.", "  Every delivery is possible again."]
 }
 
 test "a delivery has become impossible only if it was being scored, whatever its number" {
   events = balls(dots(6))
-    + missed(:before, 1, :runs(0))
-    + missed(:after, 6, :runs(4))
-    + missed(:after, 2, :out("Bela"))
+    + missed(7, :before, 1, :runs(0))
+    + missed(8, :after, 6, :runs(4))
+    + missed(9, :after, 2, :out("Bela"))
     + amend(9, :void)
     + amend(7, :out("Bela"))
   expect remarks_on(events) == [
@@ -73,7 +73,8 @@ test "a delivery has become impossible only if it was being scored, whatever its
 }
 
 test "a missed delivery that only moves the impossible one says so if the reason changes" {
-  events = balls([:out("Charu")]) + missed(:before, 1, :runs(0)) + missed(:before, 1, :runs(1))
+  events =
+    balls([:out("Charu")]) + missed(2, :before, 1, :runs(0)) + missed(3, :before, 1, :runs(1))
   expect remarks_on(events) == [
     "Delivery 1 is impossible: Charu is given out, but Asha was on strike.",
     "Delivery 2 is entered before delivery 1, as 0 runs.",
@@ -90,7 +91,7 @@ test "each change in what's impossible is told, and says whether that delivery w
     (_, after) = model.standing(feed.fixture, feed.events[..at + 1])
     if after == before { continue }
 
-    indent = if event is :ball(_) { "" } else { "  " }
+    indent = if event.action is :ball(_) { "" } else { "  " }
     expected.push(
       indent + match after {
         none => "Every delivery is possible again."

@@ -25,13 +25,14 @@ pub data Fixture { overs: Overs, teams: [Team; 2] }
 
 pub data Delivery { innings: InningsIndex, outcome: Outcome }
 
-pub data Amendment { number: DeliveryNumber, outcome: Outcome }
-
-// A delivery that's entered late, next to one in the same innings. It takes the next number.
+// A delivery that's entered late, next to one in the same innings.
 pub data Missed { placement: Placement, neighbor: DeliveryNumber, delivery: Delivery }
 pub type Placement = before | after
 
-pub type Event = ball(Delivery) | amend(Amendment) | missed(Missed)
+// An event is about one delivery. A ball or a missed delivery has the next number, and an amendment
+// has the number of the delivery that it amends.
+pub data Event { number: DeliveryNumber, action: Action }
+pub type Action = ball(Delivery) | amend(Outcome) | missed(Missed)
 
 pub type Status = waiting | not_out | out(Size)  // `out` has the position of the bowler.
 
@@ -56,6 +57,11 @@ pub data InningsCard {
 pub data Scorecard { innings: [InningsCard; 2] }
 
 pub fn Outcome.is_legal(self) -> Bool { self is :runs(_) | :out(_) }
+
+// The events that enter these deliveries one after another, with no mistake.
+pub fn as_balls(deliveries: [Delivery]) -> List<Event> {
+  List.filled_by(deliveries.size, at => Event { number: at + 1, action: :ball(deliveries[at]) })
+}
 
 pub fn Fixture.batting(self, innings: InningsIndex) -> read Team { @teams[innings] }
 pub fn Fixture.bowling(self, innings: InningsIndex) -> read Team { @teams[1 - innings] }

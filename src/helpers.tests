@@ -1,6 +1,5 @@
 import ./game {
-  Amendment, Delivery, DeliveryNumber, Event, Fixture, InningsIndex, Missed, Outcome, Overs,
-  Placement, Team,
+  Delivery, DeliveryNumber, Event, Fixture, InningsIndex, Missed, Outcome, Overs, Placement, Team,
 }
 import ./scorer { Scorer }
 
@@ -17,21 +16,25 @@ pub fn deliveries(first: [Outcome], second: [Outcome] = []) -> List<Delivery> {
     + second.map(outcome => Delivery { innings: 1, outcome })
 }
 
-pub fn balls(first: [Outcome], second: [Outcome] = []) -> List<Event> {
-  deliveries(first, second).map(delivery => Event.ball(delivery))
+// Enters each innings' balls in turn, with numbers that start at `from`.
+pub fn balls(first: [Outcome], second: [Outcome] = [], from: DeliveryNumber = 1) -> List<Event> {
+  bowled = deliveries(first, second)
+  List.filled_by(bowled.size, at => Event { number: from + at, action: :ball(bowled[at]) })
 }
 
 pub fn amend(number: DeliveryNumber, outcome: Outcome) -> List<Event> {
-  [:amend(Amendment { number, outcome })]
+  [Event { number, action: :amend(outcome) }]
 }
 
 pub fn missed(
+  number: DeliveryNumber,
   placement: Placement,
   neighbor: DeliveryNumber,
   outcome: Outcome,
   innings: InningsIndex = 0,
 ) -> List<Event> {
-  [:missed(Missed { placement, neighbor, delivery: Delivery { innings, outcome } })]
+  delivery = Delivery { innings, outcome }
+  [Event { number, action: :missed(Missed { placement, neighbor, delivery }) }]
 }
 
 pub fn scorer_after(fixture: Fixture, events: [Event]) -> Scorer {

@@ -1,8 +1,6 @@
 // Invents matches for tests, and enters them as a hurried operator would.
 import random
-import ./game {
-  Amendment, Delivery, Event, Fixture, InningsIndex, Missed, Outcome, Placement, Team,
-}
+import ./game { Action, Delivery, Event, Fixture, InningsIndex, Missed, Outcome, Placement, Team }
 import ./old_scorer { Feed }
 import ./play { Play }
 
@@ -64,58 +62,57 @@ fn play_out(edit rng: random.Rng, fixture: Fixture) -> List<Delivery> {
 }
 
 fn enter_hurriedly(edit rng: random.Rng, fixture: Fixture, truth: [Delivery]) -> List<Event> {
-  var events = List<Event>(), owed = List<Amendment>()
+  var events = List<Event>(), owed = List<Event>()
   for at, delivery in truth {
     var entered = delivery
     if rng.chance(0.1) {
       players = fixture.batting(delivery.innings).players
       anyone = players[rng.below(players.size)]
       entered.outcome = any_outcome(edit rng, anyone)
-      owed.push(Amendment { number: at + 1, outcome: delivery.outcome })
+      owed.push(Event { number: at + 1, action: :amend(delivery.outcome) })
     }
 
-    events.push(:ball(entered))
-    if not owed.is_empty() and rng.chance(0.2) {
-      events.push(:amend(owed.remove(rng.below(owed.size))))
-    }
+    events.push(Event { number: at + 1, action: :ball(entered) })
+    if not owed.is_empty() and rng.chance(0.2) { events.push(owed.remove(rng.below(owed.size))) }
   }
 
-  events + owed.map(amendment => Event.amend(amendment))
+  events + owed
 }
 
 // Holds some balls back, with their amendments, and enters them later as missed.
 fn miss_some(edit rng: random.Rng, events: [Event]) -> List<Event> {
-  // Each event is listed with when it arrives, and the place in the match that it's about.
-  var timed = List<(Int, Size, Event)>(), innings = List<InningsIndex>(), delays = List<Int>()
+  // Each event is listed with when it arrives.
+  var timed = List<(Int, Event)>(), innings = List<InningsIndex>(), delays = List<Int>()
   for at, event in events {
-    if event is :ball(delivery) {
+    if event.action is :ball(delivery) {
       is_late = innings.has(delivery.innings) and rng.chance(0.2)
       delays.push(if is_late { rng.below(20) } else { 0 })
       innings.push(delivery.innings)
     }
 
-    place = if event is :amend(amendment) { amendment.number - 1 } else { delays.size - 1 }
-    timed.push((at + delays[place], place, event))
+    timed.push((at + delays[event.number - 1], event))
   }
 
   var numbers = Map<Size, Int>(), late = List<Event>()
-  for (_, place, event) in timed.sorted_by(each => each.0) {
-    if event is :amend(amendment) {
-      late.push(:amend(Amendment { ..amendment, number: number_at(numbers, place) }))
+  for (_, event) in timed.sorted_by(each => each.0) {
+    place = event.number - 1  // in the order of play
+    if event.action is :amend(_) {
+      late.push(Event { ..event, number: number_at(numbers, place) })
     }
 
-    :ball(delivery) = event else continue
+    :ball(delivery) = event.action else continue
     previous = numbers.keys().filter(other => other < place).max()
     next = numbers.keys().filter(other => other > place).min()
-    late.push(match (previous, next) {
+    action: Action = match (previous, next) {
       (_, some(later)) if innings[later] == delivery.innings and rng.chance(0.5) =>
         :missed(Missed { placement: :before, neighbor: number_at(numbers, later), delivery })
       (some(earlier), some(_)) =>
         :missed(Missed { placement: :after, neighbor: number_at(numbers, earlier), delivery })
-      else => event
-    })
+      else => event.action
+    }
 
     numbers[place] = numbers.size + 1
+    late.push(Event { number: number_at(numbers, place), action })
   }
 
   late
@@ -139,22 +136,18 @@ pub fn muddle(seed: Int, may_miss: Bool = false) -> Feed {
       neighbor = 1 + rng.below(entered.size)
       theirs = entered[neighbor - 1]
       outcome = muddled_outcome(edit rng, fixture.batting(theirs))
-      events.push(:missed(Missed {
-        placement,
-        neighbor,
-        delivery: Delivery { innings: theirs, outcome },
-      }))
-
+      missed = Missed { placement, neighbor, delivery: Delivery { innings: theirs, outcome } }
+      events.push(Event { number: entered.size + 1, action: :missed(missed) })
       entered.push(theirs)
     } else if not entered.is_empty() and rng.chance(0.4) {
       // Most amendments are to one of the last few deliveries.
       reach = if rng.chance(0.7) { min(2, entered.size) } else { entered.size }
       number = entered.size - rng.below(reach)
       outcome = muddled_outcome(edit rng, fixture.batting(entered[number - 1]))
-      events.push(:amend(Amendment { number, outcome }))
+      events.push(Event { number, action: :amend(outcome) })
     } else {
       outcome = muddled_outcome(edit rng, fixture.batting(innings))
-      events.push(:ball(Delivery { innings, outcome }))
+      events.push(Event { number: entered.size + 1, action: :ball(Delivery { innings, outcome }) })
       entered.push(innings)
     }
   }

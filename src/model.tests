@@ -2,7 +2,7 @@
 // commentary.tests compare with the program. It shares only the scoring of a correct match with the
 // program, on purpose.
 import ./blame { Cause }
-import ./game { Amendment, Delivery, Event, Fixture, Scorecard }
+import ./game { Action, Delivery, Event, Fixture, Scorecard }
 import ./old_scorer { Feed, OldScorer }
 import ./play { Objection, replay }
 
@@ -12,7 +12,7 @@ fn in_order_of_play(events: [Event]) -> List<Entry> {
   var entries = List<Entry>()
   for event in events {
     number = entries.size + 1
-    match event {
+    match event.action {
       :ball(delivery) => entries.push(Entry { number, delivery })
       :missed(missed) => {
         late = Entry { number, delivery: missed.delivery, mistake: :missed(number) }
@@ -25,9 +25,9 @@ fn in_order_of_play(events: [Event]) -> List<Entry> {
 
         entries = placed
       }
-      :amend(amendment) => for edit entry in entries {
-        if entry.number != amendment.number { continue }
-        entry.delivery.outcome = amendment.outcome
+      :amend(outcome) => for edit entry in entries {
+        if entry.number != event.number { continue }
+        entry.delivery.outcome = outcome
         entry.mistake = entry.mistake else Cause.amended(entry.number)
       }
     }
@@ -45,24 +45,23 @@ pub fn standing(fixture: Fixture, events: [Event]) -> (List<Entry>, (Int, Object
 
 // The old scorer's card if it's given `correct`, and then the events about `rest` as they came.
 fn old_card(feed: Feed, correct: [Entry], rest: [Entry]) -> Scorecard {
-  var events = correct.map(entry => Event.ball(entry.delivery))
-  var given = List<Int>(), number = 0
+  var events = List<Event>()
+  for at, entry in correct {
+    events.push(Event { number: at + 1, action: :ball(entry.delivery) })
+  }
+
+  var given = correct.map(entry => entry.number)
   for event in feed.events {
-    delivery = match event {
-      :ball(bowled) => bowled
-      :missed(missed) => missed.delivery
-      :amend(amendment) => {
-        at = given.find(amendment.number) else continue
-        events.push(:amend(Amendment { ..amendment, number: correct.size + at + 1 }))
-        continue
-      }
+    if not rest.any(entry => entry.number == event.number) { continue }
+    given.push_unique(event.number)
+    at = given.find(event.number) else panic("it has just been given")
+    action: Action = if event.action is :missed(missed) {
+      :ball(missed.delivery)
+    } else {
+      event.action
     }
 
-    number += 1
-    if rest.any(entry => entry.number == number) {
-      given.push(number)
-      events.push(:ball(delivery))
-    }
+    events.push(Event { number: at + 1, action })
   }
 
   OldScorer.score(feed.fixture, events)

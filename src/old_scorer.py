@@ -4,7 +4,7 @@ import re
 from cricket import feed
 from cricket.scorer import Scorer
 from stet import (
-    Amendment, BadFeed, Batter, Bowler, Delivery, Event, Feed, Fixture, InningsCard, Missed,
+    Action, BadFeed, Batter, Bowler, Delivery, Event, Feed, Fixture, InningsCard, Missed,
     Outcome, Score, Scorecard, Placement, Status, Team,
 )
 
@@ -20,7 +20,8 @@ def validate(text, decompositions):
         raise BadFeed(error.line, error.reason) from error
 
     teams = [Team(team.name, team.players, team.bowlers) for team in match.teams]
-    return Feed(Fixture(match.overs, teams), [event_to_stet(event) for event in match.events])
+    events = [Event(event.number, action_to_stet(event)) for event in match.events]
+    return Feed(Fixture(match.overs, teams), events)
 
 
 def score(fixture, events):
@@ -30,14 +31,14 @@ def score(fixture, events):
     return Scorecard([innings_to_stet(innings) for innings in scorer.innings])
 
 
-def event_to_stet(event):
+def action_to_stet(event):
     outcome = outcome_to_stet(event.outcome)
     if isinstance(event, feed.Ball):
-        return Event.ball(Delivery(event.innings, outcome))
+        return Action.ball(Delivery(event.innings, outcome))
     if isinstance(event, feed.Missed):
         placement = Placement.before if event.placement == "before" else Placement.after
-        return Event.missed(Missed(placement, event.neighbor, Delivery(event.innings, outcome)))
-    return Event.amend(Amendment(event.number, outcome))
+        return Action.missed(Missed(placement, event.neighbor, Delivery(event.innings, outcome)))
+    return Action.amend(outcome)
 
 
 def outcome_to_stet(outcome):
@@ -55,15 +56,16 @@ def outcome_to_stet(outcome):
 
 
 def event_from_stet(event):
-    match event:
-        case Event.ball(delivery):
-            return feed.Ball(delivery.innings, outcome_from_stet(delivery.outcome))
-        case Event.amend(amendment):
-            return feed.Amend(amendment.number, outcome_from_stet(amendment.outcome))
-        case Event.missed(missed):
+    number, action = event
+    match action:
+        case Action.ball(delivery):
+            return feed.Ball(number, delivery.innings, outcome_from_stet(delivery.outcome))
+        case Action.amend(outcome):
+            return feed.Amend(number, outcome_from_stet(outcome))
+        case Action.missed(missed):
             placement = "before" if missed.placement == Placement.before else "after"
             innings, outcome = missed.delivery
-            return feed.Missed(placement, missed.neighbor, innings, outcome_from_stet(outcome))
+            return feed.Missed(number, placement, missed.neighbor, innings, outcome_from_stet(outcome))
 
 
 def outcome_from_stet(outcome):

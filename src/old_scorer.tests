@@ -1,5 +1,5 @@
 // The old scorer's scoring, with its faults. The tests of its validation are in validation/.
-import ./game { Outcome, Score }
+import ./game { Outcome, Placement, Score }
 import ./helpers { amend, balls, dots, missed, small_fixture }
 
 test "the old scorer patches the amended delivery, and leaves what followed it" {
@@ -17,10 +17,13 @@ test "the old scorer drops a delivery after the innings is over, and any amendme
 }
 
 test "the old scorer takes a missed delivery as the next ball of its innings, or drops it" {
-  late = missed(each(:before, :after), 1, :runs(1))
+  placement = each(Placement.all)
   fixture = small_fixture(1)
-  expect OldScorer.score(fixture, balls([:runs(2), :runs(4)], dots(1)) + late + amend(4, :runs(3)))
+  taken = missed(4, placement, 1, :runs(1)) + amend(4, :runs(3))
+  expect OldScorer.score(fixture, balls([:runs(2), :runs(4)], dots(1)) + taken)
     == OldScorer.score(fixture, balls([:runs(2), :runs(4), :runs(3)], dots(1)))
-  expect OldScorer.score(fixture, balls(dots(6), dots(1)) + late + amend(8, :runs(3)))
+
+  dropped = missed(8, placement, 1, :runs(1)) + amend(8, :runs(3))
+  expect OldScorer.score(fixture, balls(dots(6), dots(1)) + dropped)
     == OldScorer.score(fixture, balls(dots(6), dots(1)))
 }

@@ -1,5 +1,5 @@
 // The new scorer. It keeps every delivery, and scores them all again when one is amended or missed.
-import ./game { Amendment, Delivery, DeliveryNumber, Event, Fixture, Missed }
+import ./game { Delivery, DeliveryNumber, Event, Fixture, Missed, Outcome }
 import ./play {
   Objection, Play, accounts_for, counts_each_once, entered_correctly, keeps_to_limits, replay,
 }
@@ -54,12 +54,12 @@ pub spec fn as_last_amended(events: [Event]) -> [Delivery] {
 }
 
 spec fn after_event(deliveries: [Delivery], event: Event) -> [Delivery] {
-  match event {
+  match event.action {
     :ball(delivery) => deliveries + [delivery]
     :missed(missed) => deliveries + [missed.delivery]
-    :amend(amendment) => {
-      was = deliveries.get(amendment.number - 1) else return deliveries
-      deliveries.with_item_at(amendment.number - 1, Delivery { ..was, outcome: amendment.outcome })
+    :amend(outcome) => {
+      was = deliveries.get(event.number - 1) else return deliveries
+      deliveries.with_item_at(event.number - 1, Delivery { ..was, outcome })
     }
   }
 }
@@ -74,7 +74,7 @@ pub spec fn order_of_play(events: [Event]) -> [Int] {
 }
 
 spec fn order_after(order: [Int], event: Event) -> [Int] {
-  match event {
+  match event.action {
     :ball(_) => order + [order.size + 1]
     :amend(_) => order
     :missed(missed) => {
@@ -104,25 +104,28 @@ pub fn Scorer.apply(edit self, event: Event) {
     if holds(old self, by_number) { holds(self, after_event(by_number, event)) }
   }
 
-  match event {
-    :ball(delivery) => @enter(delivery)
-    :amend(amendment) => @amend(amendment)
-    :missed(missed) => @enter_missed(missed)
+  match event.action {
+    :ball(delivery) => @enter(event.number, delivery)
+    :amend(outcome) => @amend(event.number, outcome)
+    :missed(missed) => @enter_missed(event.number, missed)
   }
 }
 
-fn Scorer.enter(edit self, delivery: Delivery) {
+fn Scorer.is_next(self, number: DeliveryNumber) -> Bool { number == @numbers.size + 1 }
+
+fn Scorer.enter(edit self, number: DeliveryNumber, delivery: Delivery) {
+  require @is_next(number)
   claim @fixture == old @fixture and @deliveries == old @deliveries + [delivery]
 
   @deliveries.push(delivery)
-  @numbers.push(@numbers.size + 1)
+  @numbers.push(number)
   @play.advance(@fixture, delivery)
 }
 
-fn Scorer.enter_missed(edit self, missed: Missed) {
-  spec number = (old @numbers).size + 1
+fn Scorer.enter_missed(edit self, number: DeliveryNumber, missed: Missed) {
+  require @is_next(number)
 
-  // It takes the next number, and goes right beside its neighbor.
+  // It goes right beside its neighbor.
   claim @fixture == old @fixture and @deliveries[@position(number)] == missed.delivery
   claim @position(number) - @position(missed.neighbor)
     == if missed.placement is :before { -1 } else { 1 }
@@ -136,24 +139,24 @@ fn Scorer.enter_missed(edit self, missed: Missed) {
 
   index = @position(missed.neighbor) + if missed.placement is :after { 1 } else { 0 }
   @deliveries.insert(index, missed.delivery)
-  @numbers.insert(index, @numbers.size + 1)
+  @numbers.insert(index, number)
   @play = replay(@fixture, @deliveries)
 }
 
-fn Scorer.amend(edit self, amendment: Amendment) {
-  require amendment.number <= @deliveries.size
+fn Scorer.amend(edit self, number: DeliveryNumber, outcome: Outcome) {
+  require number <= @deliveries.size
 
   // The named delivery gets its new outcome, and nothing else that was entered changes.
   claim @fixture == old @fixture and @deliveries.size == old @deliveries.size
   claim every at, was in old @deliveries {
-    is_named = @numbers[at] == amendment.number
-    @deliveries[at] == if is_named { Delivery { ..was, outcome: amendment.outcome } } else { was }
+    is_named = @numbers[at] == number
+    @deliveries[at] == if is_named { Delivery { ..was, outcome } } else { was }
   }
 
   // An amendment never makes an earlier delivery impossible.
-  claim @play.scored >= min(@position(amendment.number), old @play.scored)
+  claim @play.scored >= min(@position(number), old @play.scored)
 
-  index = @position(amendment.number)
-  @deliveries[index].outcome = amendment.outcome
+  index = @position(number)
+  @deliveries[index].outcome = outcome
   @play = replay(@fixture, @deliveries)
 }

@@ -16,11 +16,11 @@ Match = namedtuple("Match", "overs teams events")
 
 # The kind is "runs", "wide", "noball", "out" or "void".
 Outcome = namedtuple("Outcome", "kind runs batter", defaults=[0, None])
-Ball = namedtuple("Ball", "innings outcome")
+Ball = namedtuple("Ball", "number innings outcome")
 Amend = namedtuple("Amend", "number outcome")
 
 # The placement is "before" or "after".
-Missed = namedtuple("Missed", "placement neighbor innings outcome")
+Missed = namedtuple("Missed", "number placement neighbor innings outcome")
 
 
 class FeedError(Exception):
@@ -125,6 +125,7 @@ class Reader:
         expected = len(self.innings_of_balls) + 1
         number = self.number(word, "the delivery's number")
         self.check(number == expected, f"expected delivery {expected}, not {number}")
+        return number
 
     def entered_delivery(self, word):
         number = self.number(word, "the delivery's number")
@@ -133,9 +134,9 @@ class Reader:
 
     def ball(self, text):
         word, rest = first_word(text)
-        self.next_delivery(word)
+        number = self.next_delivery(word)
         self.innings_of_balls.append(self.innings)
-        return Ball(self.innings, self.outcome(rest, self.innings))
+        return Ball(number, self.innings, self.outcome(rest, self.innings))
 
     def amend(self, text):
         word, rest = first_word(text)
@@ -144,14 +145,14 @@ class Reader:
 
     def missed(self, text):
         word, rest = first_word(text)
-        self.next_delivery(word)
+        number = self.next_delivery(word)
         placement, rest = first_word(rest)
         self.check(placement in ("before", "after"), "expected 'before' or 'after'")
         word, rest = first_word(rest)
         neighbor = self.entered_delivery(word)
         innings = self.innings_of_balls[neighbor - 1]
         self.innings_of_balls.append(innings)
-        return Missed(placement, neighbor, innings, self.outcome(rest, innings))
+        return Missed(number, placement, neighbor, innings, self.outcome(rest, innings))
 
     def outcome(self, text, innings):
         kind, rest = first_word(text)

@@ -39,10 +39,10 @@ test "a missed delivery is in its neighbor's innings, and takes the next number"
 
   expect feed.events
     == balls([:void])
-      + missed(:after, 1, :out("Asha"))
-      + balls([], [:runs(1)])
-      + missed(:before, 3, :out("Pia"), innings: 1)
-      + missed(:before, 2, :wide(1))
+      + missed(2, :after, 1, :out("Asha"))
+      + balls([], [:runs(1)], from: 3)
+      + missed(4, :before, 3, :out("Pia"), innings: 1)
+      + missed(5, :before, 2, :wide(1))
 }
 
 test "a feed may have a byte-order mark, CR LF, tabs and names in any script" {
