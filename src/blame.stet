@@ -119,7 +119,7 @@ fn run_trials(scorer: Scorer, events: [Event]) -> List<Trial> {
   }
 
   mistakes = mistakes_by_number(events)
-  for at, number in scorer.numbers[..scorer.play.scored] {
+  for at, number in scorer.scored_numbers() {
     cause = mistakes.get(number) else continue
     card = OldScorer.score(scorer.fixture, put_right(scorer, events, at + 1))
     trials.push(Trial { cause, card })

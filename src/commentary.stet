@@ -1,5 +1,5 @@
 // Gives a feed to the new scorer, and tells what became of each amendment and missed delivery.
-import ./game { Event, Outcome }
+import ./game { DeliveryNumber, Event, Outcome }
 import ./old_scorer { Feed }
 import ./play { Objection }
 import ./scorer { Impossible, Scorer, as_last_amended, as_played, holds, order_of_play }
@@ -17,12 +17,20 @@ pub fn follow(feed: Feed) -> Followed {
     invariant scorer.numbers == order_of_play(feed.events[..at])
     invariant holds(scorer, as_last_amended(feed.events[..at]))
 
-    if correction_text(event, scorer) is some(remark) { remarks.push(remark) }
-
-    (was_impossible, was_scored) = (scorer.impossible(), scorer.play.scored)
-    scorer.apply(event)
-    if scorer.impossible() != was_impossible {
-      remarks.push(consequence(event, was_scored, scorer))
+    was_impossible = scorer.impossible()
+    if correction_text(event, scorer) is some(correction) {
+      was_scored = copy scorer.scored_numbers()
+      scorer.apply(event)
+      remarks.push(correction)
+      if scorer.impossible() != was_impossible {
+        remarks.push("  " + consequence(scorer.impossible(), was_scored))
+      }
+    } else {
+      // A ball goes last, so the only delivery that it can make impossible is itself.
+      scorer.apply(event)
+      if was_impossible is none and scorer.impossible() is some(impossible) {
+        remarks.push(impossible_text(impossible, "is"))
+      }
     }
   }
 
@@ -44,20 +52,14 @@ fn correction_text(event: Event, scorer: Scorer) -> Text? {
   }
 }
 
-// Tells what's impossible now that the scorer has had this event, before which it had scored
-// `was_scored` deliveries. A correction's consequence is indented below it.
-fn consequence(event: Event, was_scored: Size, scorer: Scorer) -> Text {
-  impossible = scorer.impossible() else return "  Every delivery is possible again."
-  has_become = match event.action {
-    :ball(_) => false
-    :amend(_) => scorer.play.scored < was_scored
-    // The missed delivery wasn't being scored, and those after it have moved up by one place.
-    :missed(_) => impossible.number != event.number and scorer.play.scored - 1 < was_scored
-  }
+// Tells what's impossible after a correction, given the deliveries that were scored just before it.
+fn consequence(now: Impossible?, was_scored: [DeliveryNumber]) -> Text {
+  impossible = now else return "Every delivery is possible again."
+  impossible_text(impossible, if was_scored.has(impossible.number) { "has become" } else { "is" })
+}
 
-  indent = if event.action is :ball(_) { "" } else { "  " }
-  verb = if has_become { "has become" } else { "is" }
-  "{indent}Delivery {impossible.number} {verb} impossible: {objection_text(impossible.objection)}."
+fn impossible_text(impossible: Impossible, verb: Str) -> Text {
+  "Delivery {impossible.number} {verb} impossible: {objection_text(impossible.objection)}."
 }
 
 fn outcome_text(outcome: Outcome) -> Text {

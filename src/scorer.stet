@@ -42,6 +42,9 @@ pub fn Scorer.impossible(self) -> Impossible? {
   Impossible { number: @numbers[@play.scored], objection }
 }
 
+// The numbers of the deliveries that the scorecard includes, in the order of play.
+pub fn Scorer.scored_numbers(self) -> [DeliveryNumber] { @numbers[..@play.scored] }
+
 // How many deliveries were played before this one.
 pub fn Scorer.position(self, number: DeliveryNumber) -> Size {
   @numbers.find(number) else panic("validation refuses a delivery that hasn't been entered")
