@@ -3,9 +3,10 @@
 // It does that by experiment. The old scorer is given the match again and again, with one more
 // mistake put right each time, and a row is blamed on the steps that change it. What still differs
 // when no mistake is left is a disagreement about scoring itself.
-import ./game { Action, DeliveryNumber, Event, Fixture, Missed, Scorecard, as_balls }
+import ./game { DeliveryNumber, Event, Fixture, Scorecard, as_balls }
 import ./old_scorer { OldScorer }
 import ./play { replay }
+import ./reentry { put_right, scored_events }
 import ./rows { Row }
 import ./scorer { Scorer, as_played, order_of_play }
 
@@ -112,16 +113,17 @@ pub fn compare(scorer: Scorer, events: [Event]) -> List<Comparison> {
 fn run_trials(scorer: Scorer, events: [Event]) -> List<Trial> {
   claim every trial in result { is_fair(trial.cause, scorer, events) }
 
+  scored = scored_events(scorer, events)
   var trials = List<Trial>()
   if scorer.impossible() is some(impossible) {
-    card = OldScorer.score(scorer.fixture, put_right(scorer, events, 0))
+    card = OldScorer.score(scorer.fixture, put_right(scorer, scored, 0))
     trials.push(Trial { cause: :impossible(impossible.number), card })
   }
 
   mistakes = mistakes_by_number(events)
   for at, number in scorer.scored_numbers() {
     cause = mistakes.get(number) else continue
-    card = OldScorer.score(scorer.fixture, put_right(scorer, events, at + 1))
+    card = OldScorer.score(scorer.fixture, put_right(scorer, scored, at + 1))
     trials.push(Trial { cause, card })
   }
 
@@ -144,34 +146,6 @@ fn mistakes_by_number(events: [Event]) -> Map<DeliveryNumber, Cause> {
   }
 
   mistakes
-}
-
-// Enters the first `count` deliveries correctly and in the order of play. Then come the events
-// about the others that the new scorer scored. The deliveries are numbered afresh, as validation
-// requires.
-fn put_right(scorer: Scorer, events: [Event], count: Size) -> List<Event> {
-  order = scorer.numbers[..count] + scorer.numbers[count..scorer.play.scored].sorted()
-  var renumbered: List<DeliveryNumber?> = List.filled(scorer.numbers.size, none)
-  for at, number in order { renumbered[number - 1] = at + 1 }
-
-  var kept = as_balls(scorer.deliveries[..count])
-  for event in events {
-    number = renumbered[event.number - 1] else continue
-    if number <= count { continue }
-
-    action: Action = match event.action {
-      :ball(_) | :amend(_) => event.action
-      :missed(missed) if renumbered[missed.neighbor - 1] is some(neighbor) =>
-        :missed(Missed { ..missed, neighbor })
-      // Its neighbor is left out, so no later innings is kept, and it can go in as a ball. That's
-      // all the same to the old scorer.
-      :missed(missed) => :ball(missed.delivery)
-    }
-
-    kept.push(Event { number, action })
-  }
-
-  kept
 }
 
 // Returns the steps that lead from the first cell to the last, where step n is from cell n to the
