@@ -19,11 +19,15 @@ pub type Cause =
 
 pub data Comparison { row: Row, old_cell: Text, new_cell: Text, causes: List<Cause> }
 
-// The old scorer's answer after one step of the experiment.
-data Trial { cause: Cause, card: Scorecard }
+// One step on the way from the old card to the new one, and the card after it.
+data Trial { change: Change, card: Scorecard }
 
-// Both scorers' answers for the same deliveries, entered correctly.
-data Snapshot { old_card: Scorecard, new_card: Scorecard }
+type Change =
+  | mended(Cause)               // the old scorer is given the match without this fault
+  | new_scorer(List<Snapshot>)  // no fault is left, so the new scorer takes the old one's place
+
+// Both scorers' cards just before the delivery `next`, in the match as it should have been entered.
+data Snapshot { next: DeliveryNumber, old_card: Scorecard, new_card: Scorecard }
 
 // Each cell is its own scorer's wording of that row, and no row that differs is left out.
 pub spec fn compares(
@@ -48,6 +52,12 @@ spec fn is_fair(cause: Cause, scorer: Scorer, events: [Event]) -> Bool {
     :impossible(number) =>
       scorer.play.objection is not none and number == scorer.numbers[scorer.play.scored]
     :scored_differently(_) | :before_play => true
+  }
+}
+
+spec fn are_fair(trials: [Trial], scorer: Scorer, events: [Event]) -> Bool {
+  every trial in trials {
+    if trial.change is :mended(cause) { is_fair(cause, scorer, events) }
   }
 }
 
@@ -86,45 +96,51 @@ pub fn compare(scorer: Scorer, events: [Event]) -> List<Comparison> {
   fixture = scorer.fixture
   old_card = OldScorer.score(fixture, events)
   new_card = scorer.play.scorecard()
-  trials = run_trials(scorer, events)
-  is_explained = (trials.last()?.card else old_card) == new_card
-  snapshots = if is_explained { [] } else { ball_by_ball(scorer) }
-
-  var comparisons = List<Comparison>()
+  trials = run_trials(scorer, events, old_card, new_card)
   listed = rows.of_either(fixture, old_card, new_card)
-  for at, row in listed {
-    invariant comparisons.map(each => each.row) == listed[..at]
+  listed.map(row => compare_row(fixture, row, old_card, new_card, trials))
+}
 
-    old_cell = row.cell(fixture, old_card)
-    new_cell = row.cell(fixture, new_card)
-    cells = [copy old_cell] + trials.map(trial => row.cell(fixture, trial.card)) + [copy new_cell]
-    causes = lasting_changes(cells).map(step => {
-      trials.get(step)?.cause else scoring_cause(scorer, row, snapshots)
-    })
+// Leads from the old card to the new one, a change at a time.
+fn run_trials(
+  scorer: Scorer,
+  events: [Event],
+  old_card: Scorecard,
+  new_card: Scorecard,
+) -> List<Trial> {
+  claim last_card(old_card, result) == new_card
+  claim are_fair(result, scorer, events)
 
-    comparisons.push(Comparison { row, old_cell, new_cell, causes })
+  var trials = mend_in_turn(scorer, events)
+  if last_card(old_card, trials) != new_card {
+    trials.push(Trial { change: :new_scorer(ball_by_ball(scorer)), card: new_card })
   }
 
-  comparisons
+  trials
+}
+
+fn last_card(old_card: Scorecard, trials: [Trial]) -> read Scorecard {
+  last = trials.last() else return old_card
+  last.card
 }
 
 // First cuts the match off where the new scorer stopped, if it did. Then puts right each amended or
 // missed delivery, earliest in the order of play first.
-fn run_trials(scorer: Scorer, events: [Event]) -> List<Trial> {
-  claim every trial in result { is_fair(trial.cause, scorer, events) }
+fn mend_in_turn(scorer: Scorer, events: [Event]) -> List<Trial> {
+  claim are_fair(result, scorer, events)
 
   scored = scored_events(scorer, events)
   var trials = List<Trial>()
   if scorer.impossible() is some(impossible) {
     card = OldScorer.score(scorer.fixture, put_right(scorer, scored, 0))
-    trials.push(Trial { cause: :impossible(impossible.number), card })
+    trials.push(Trial { change: :mended(:impossible(impossible.number)), card })
   }
 
   mistakes = mistakes_by_number(events)
   for at, number in scorer.scored_numbers() {
     cause = mistakes.get(number) else continue
     card = OldScorer.score(scorer.fixture, put_right(scorer, scored, at + 1))
-    trials.push(Trial { cause, card })
+    trials.push(Trial { change: :mended(cause), card })
   }
 
   trials
@@ -148,6 +164,39 @@ fn mistakes_by_number(events: [Event]) -> Map<DeliveryNumber, Cause> {
   mistakes
 }
 
+// Takes a snapshot before each delivery that the new scorer scored.
+fn ball_by_ball(scorer: Scorer) -> List<Snapshot> {
+  List.filled_by(scorer.play.scored, at => {
+    earlier = scorer.deliveries[..at]
+    Snapshot {
+      next: scorer.numbers[at],
+      old_card: OldScorer.score(scorer.fixture, as_balls(earlier)),
+      new_card: replay(scorer.fixture, earlier).scorecard(),
+    }
+  })
+}
+
+fn compare_row(
+  fixture: Fixture,
+  row: Row,
+  old_card: Scorecard,
+  new_card: Scorecard,
+  trials: [Trial],
+) -> Comparison {
+  old_cell = row.cell(fixture, old_card)
+  causes = causes_of(fixture, row, old_cell, trials)
+  Comparison { row, old_cell, new_cell: row.cell(fixture, new_card), causes }
+}
+
+// A row is blamed on the trials that change it for good.
+fn causes_of(fixture: Fixture, row: Row, old_cell: Text, trials: [Trial]) -> List<Cause> {
+  cells = [copy old_cell] + trials.map(trial => row.cell(fixture, trial.card))
+  lasting_changes(cells).map(step => match trials[step].change {
+    :mended(cause) => cause
+    :new_scorer(snapshots) => scoring_cause(fixture, row, snapshots)
+  })
+}
+
 // Returns the steps that lead from the first cell to the last, where step n is from cell n to the
 // next. Steps that only lead back to an earlier cell are left out.
 fn lasting_changes(cells: [Text]) -> List<Size> {
@@ -166,23 +215,11 @@ fn lasting_changes(cells: [Text]) -> List<Size> {
   steps
 }
 
-// Has one snapshot before play, and one after each delivery that the new scorer scored.
-fn ball_by_ball(scorer: Scorer) -> List<Snapshot> {
-  List.filled_by(scorer.play.scored + 1, count => {
-    deliveries = scorer.deliveries[..count]
-    events = as_balls(deliveries)
-    Snapshot {
-      old_card: OldScorer.score(scorer.fixture, events),
-      new_card: replay(scorer.fixture, deliveries).scorecard(),
-    }
-  })
-}
-
 // Names the delivery after which the scorers never agreed about this row again.
-fn scoring_cause(scorer: Scorer, row: Row, snapshots: [Snapshot]) -> Cause {
-  agreed = snapshots.find_last_where(snapshot => {
-    row.cell(scorer.fixture, snapshot.old_card) == row.cell(scorer.fixture, snapshot.new_card)
+fn scoring_cause(fixture: Fixture, row: Row, snapshots: [Snapshot]) -> Cause {
+  agreed = snapshots.last_where(snapshot => {
+    row.cell(fixture, snapshot.old_card) == row.cell(fixture, snapshot.new_card)
   })
 
-  if agreed is some(count) { :scored_differently(scorer.numbers[count]) } else { :before_play }
+  if agreed is some(snapshot) { :scored_differently(snapshot.next) } else { :before_play }
 }

@@ -315,7 +315,12 @@ test "a delivery that's scored differently is named by its own number"
     == [Cause.scored_differently(3)]
 }
 
+test "the last delivery can be the one that's scored differently"
+    with OldScorer = GenerousScorer {} {
+  expect blamed(balls([:runs(0), :wide(0)])).get("Extras") == [Cause.scored_differently(2)]
+}
+
 test "no delivery is blamed for an earlier fault"
     with OldScorer = GenerousScorer { head_start: 1 } {
-  expect blamed(balls(dots(2))).get("Extras") == [Cause.before_play]
+  expect blamed(balls(dots(each(0, 2)))).get("Extras") == [Cause.before_play]
 }
