@@ -3,7 +3,7 @@ import ./game { Delivery, InningsCard, Outcome }
 import ./helpers { amend, balls, dots, missed, scorer_after, small_fixture }
 import ./invented { each_feed, invent, muddle }
 import ./model
-import ./old_scorer { BadFeed, Feed }
+import ./old_scorer { Feed }
 
 fn differences(fixture: Fixture, events: [Event]) -> List<Comparison> {
   compare(scorer_after(fixture, events), events).filter(each => each.old_cell != each.new_cell)
@@ -291,9 +291,7 @@ test "a muddled feed's differences all come from amendments or its impossible de
 type GenerousScorer { head_start: Int = 0 }
 
 GenerousScorer is OldScorer {
-  fn validate(self, _text: Str, _decompositions: Map<Text, Text>) -> Feed {
-    fail BadFeed { line: 1, reason: "it only scores" }
-  }
+  forward respellable_parts, validate
 
   fn score(self, fixture: Fixture, events: [Event]) -> Scorecard {
     scorer = scorer_after(fixture, events)

@@ -1,4 +1,7 @@
-"""The Python placement of old_scorer.stet. It only converts values, and the scorer is in legacy/."""
+"""The Python side of old_scorer.stet. The validation and the scorer are in legacy/.
+
+This converts their values to and from Stet's, and tells the validation which spellings are one name.
+"""
 import re
 
 from cricket import feed
@@ -8,11 +11,20 @@ from stet import (
     Outcome, Score, Scorecard, Placement, Status, Team,
 )
 
+# ASCII decomposes to itself, and no mark moves past it, so a name can be decomposed in these parts.
+RESPELLABLE_PART = re.compile(r"[^\x00-\x7f\s]+")
+
+
+def respellable_parts(text):
+    if text.isascii():
+        return []
+    uncommented = re.sub("#.*", "", text)  # No name is read from a line that has a #.
+    return list(dict.fromkeys(RESPELLABLE_PART.findall(uncommented)))
+
 
 def validate(text, decompositions):
-    # A name's only white space is plain spaces, so each of these runs is among the decompositions.
     def name_key(name):
-        return re.sub(r"[^\x00-\x7f]+", lambda run: decompositions[run[0]], name)
+        return RESPELLABLE_PART.sub(lambda part: decompositions[part[0]], name)
 
     try:
         match = feed.read_match(text, name_key)

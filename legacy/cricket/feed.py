@@ -3,7 +3,6 @@
 Validation never looks at the score, so it can't tell whether a delivery was possible.
 """
 import re
-import unicodedata
 from collections import namedtuple
 
 MAX_RUNS = 6
@@ -30,11 +29,7 @@ class FeedError(Exception):
         self.reason = reason
 
 
-def decomposed(name):
-    return unicodedata.normalize("NFD", name)
-
-
-def read_match(text, name_key=decomposed):
+def read_match(text, name_key):
     """Returns the Match, or raises FeedError for the first line that's wrong.
 
     Spellings with the same name_key(spelling) are one player's name.

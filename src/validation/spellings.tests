@@ -85,7 +85,7 @@ test "names that are only alike are different players" {
     == :refused(8, "{other} doesn't play for Kites")
 }
 
-// Stet and Python each cut a name at its spaces, and have to agree on what those are.
+// A name's parts are found in the feed as it's written, and looked up once its spaces are plain.
 test "any white space may come between the words of a respelled name" {
   for code in 0..=0x3000 {
     c = Char.of(u32(code)) else continue
