@@ -13,6 +13,9 @@ OTHER_LINE_BREAK = re.compile("[\r\v\f\x85\u2028\u2029]")
 Team = namedtuple("Team", "name players bowlers")
 Match = namedtuple("Match", "overs teams events")
 
+# A team as the Reader keeps it, with its players' names by their keys, in batting order.
+Roster = namedtuple("Roster", "name players bowlers")
+
 # The kind is "runs", "wide", "noball", "out" or "void".
 Outcome = namedtuple("Outcome", "kind runs batter", defaults=[0, None])
 Ball = namedtuple("Ball", "number innings outcome")
@@ -47,8 +50,7 @@ class Reader:
         self.name_key = name_key
         self.line = 0
         self.statements = self.each_statement(text.removeprefix("\ufeff"))
-        self.teams = []
-        self.rosters = []  # For each team, its players' names by their keys.
+        self.rosters = []
         self.innings = 0
         self.innings_of_balls = []
 
@@ -67,7 +69,7 @@ class Reader:
     def match(self):
         overs = self.number(self.heading("overs"), "the number of overs")
         self.check(overs >= 1, "an innings needs at least one over")
-        self.teams = [self.team(), self.team()]
+        self.rosters = [self.roster(), self.roster()]
 
         events = []
         for keyword, rest in self.statements:
@@ -81,7 +83,9 @@ class Reader:
                 self.check((keyword, rest) == ("innings", "2"), "expected 'ball', 'amend', 'missed' or 'innings 2'")
                 self.check(self.innings == 0, "the second innings has already begun")
                 self.innings = 1
-        return Match(overs, self.teams, events)
+
+        teams = [Team(name, list(players.values()), bowlers) for name, players, bowlers in self.rosters]
+        return Match(overs, teams, events)
 
     def heading(self, expected):
         keyword, rest = next(self.statements, (None, None))
@@ -96,23 +100,23 @@ class Reader:
         return int(word)
 
     def names(self, heading):
+        """Returns the line's names by their keys, in order."""
         names = [name.strip() for name in self.heading(heading).split(",")]
         self.check(all(names), "a name is empty")
-        self.check(len(set(map(self.name_key, names))) == len(names), "a name is listed twice")
+        by_key = {self.name_key(name): name for name in names}
+        self.check(len(by_key) == len(names), "a name is listed twice")
         self.check(len(names) >= 2, f"a team needs at least two {heading}")
-        return names
+        return by_key
 
-    def team(self):
+    def roster(self):
         name = self.heading("team")
         players = self.names("players")
-        roster = {self.name_key(player): player for player in players}
-        self.rosters.append(roster)
-        bowlers = [self.player(bowler, roster, name) for bowler in self.names("bowlers")]
-        return Team(name, players, bowlers)
+        bowlers = [self.player(bowler, players, name) for bowler in self.names("bowlers").values()]
+        return Roster(name, players, bowlers)
 
-    def player(self, spelling, roster, team_name):
+    def player(self, spelling, players, team_name):
         """Returns the name as the team's `players` line spells it."""
-        listed = roster.get(self.name_key(spelling))
+        listed = players.get(self.name_key(spelling))
         self.check(listed, f"{spelling} doesn't play for {team_name}")
         return listed
 
@@ -156,9 +160,9 @@ class Reader:
             return Outcome(kind)
 
         if kind == "out":
-            team = self.teams[innings]
+            roster = self.rosters[innings]
             self.check(rest, "expected the name of the batter who's out")
-            return Outcome(kind, batter=self.player(rest, self.rosters[innings], team.name))
+            return Outcome(kind, batter=self.player(rest, roster.players, roster.name))
 
         self.check(kind in ("runs", "wide", "noball"), "expected 'runs', 'wide', 'noball', 'out' or 'void'")
         runs = self.number(rest, "the number of runs")
