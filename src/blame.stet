@@ -151,7 +151,12 @@ fn mistakes_by_number(events: [Event]) -> Map<DeliveryNumber, Cause> {
   claim every number, cause in result { is_mistake(cause, number, events) }
 
   var mistakes = Map<DeliveryNumber, Cause>()
-  for event in events {
+  for seen, event in events {
+    invariant every number, cause in mistakes { is_mistake(cause, number, events[..seen]) }
+    invariant every earlier in events[..seen] {
+      if earlier.action is :missed(_) { mistakes.has(earlier.number) }
+    }
+
     match event.action {
       :ball(_) => {}
       :missed(_) => mistakes[event.number] = :missed(event.number)
