@@ -3,6 +3,7 @@
 This converts their values to and from Stet's, and tells the validation which spellings are one name.
 """
 import re
+from functools import cache
 
 from cricket import feed
 from cricket.scorer import Scorer
@@ -44,15 +45,23 @@ def score(fixture, events):
 
 
 def action_to_stet(event):
-    outcome = outcome_to_stet(event.outcome)
     if isinstance(event, feed.Ball):
-        return Action.ball(Delivery(event.innings, outcome))
+        return ball_to_stet(event.innings, event.outcome)
+
+    outcome = outcome_to_stet(event.outcome)
     if isinstance(event, feed.Missed):
         placement = Placement.before if event.placement == "before" else Placement.after
         return Action.missed(Missed(placement, event.neighbor, Delivery(event.innings, outcome)))
     return Action.amend(outcome)
 
 
+# A match has many events but few outcomes, so the conversions that depend on little else are cached.
+@cache
+def ball_to_stet(innings, outcome):
+    return Action.ball(Delivery(innings, outcome_to_stet(outcome)))
+
+
+@cache
 def outcome_to_stet(outcome):
     match outcome.kind:
         case "runs":
@@ -80,6 +89,7 @@ def event_from_stet(event):
             return feed.Missed(number, placement, missed.neighbor, innings, outcome_from_stet(outcome))
 
 
+@cache
 def outcome_from_stet(outcome):
     match outcome:
         case Outcome.runs(runs):
