@@ -3,6 +3,7 @@ import server/scenarios { CommandResult, run_command }
 import ./end_to_end/command { run_events, squeezed_lines, with_tool }
 import ./helpers { small_heading }
 
+// This is README.md's first example.
 test "differing scorecards are printed with the delivery responsible" with scenarios {
   with_tool(() => {
     result = run_events("ball 1 runs 1\nball 2 runs 4\namend 1 runs 2\n")
